@@ -45,6 +45,10 @@ pub fn note_name(chord: Chord, step: Step) -> Text {
 }
 
 pub fn Bar.first_step(self) -> Step {
+  claim any at in 0..eighths_in_bar {
+    @melody[at] == result and every before in 0..at { @melody[before] is none }
+  }
+
   for step in @melody {
     if step is some(first) { return first }
   }
@@ -53,6 +57,10 @@ pub fn Bar.first_step(self) -> Step {
 }
 
 pub fn Bar.last_step(self) -> Step {
+  claim any at in 0..eighths_in_bar {
+    @melody[at] == result and every after in at + 1..eighths_in_bar { @melody[after] is none }
+  }
+
   for step in reverse @melody {
     if step is some(last) { return last }
   }
