@@ -1,0 +1,42 @@
+// The problem of putting pages in order, with the music left out. Pages and positions count from
+// 0, and an order gives the page at each position. A page may stand at several.
+
+pub data Puzzle {
+  pages: Size,
+  length: Size,
+  joins: List<List<Bool>>,  // joins[from][to] says whether one page may follow another.
+  fits: List<List<Bool>>,   // fits[at][page] says whether a page may stand at a position.
+}
+  where length > 0
+    and joins.size == pages
+    and joins.all(row => row.size == pages)
+    and fits.size == length
+    and fits.all(row => row.size == pages)
+
+pub fn Puzzle.can_follow(self, from: Int, to: Int) -> Bool {
+  0 <= from < @pages and 0 <= to < @pages and @joins[from][to]
+}
+
+pub fn Puzzle.can_stand(self, at: Int, page: Int) -> Bool {
+  0 <= at < @length and 0 <= page < @pages and @fits[at][page]
+}
+
+// Whether an order breaks no rule as far as it goes.
+pub spec fn Puzzle.is_lawful(self, order: [Int]) -> Bool {
+  order.size <= @length
+    and (every at in 0..order.size { 0 <= order[at] < @pages })
+    and (every at in 0..order.size { @can_stand(at, order[at]) })
+    and (every at in 1..order.size { @can_follow(order[at - 1], order[at]) })
+}
+
+pub spec fn Puzzle.is_solution(self, order: [Int]) -> Bool {
+  order.size == @length and @is_lawful(order)
+}
+
+// An order can be checked one page at a time.
+pub proof fn Puzzle.extends(self, start: [Int], page: Int) {
+  claim @is_lawful(start + [page])
+    == (@is_lawful(start)
+      and @can_stand(start.size, page)
+      and (start.size == 0 or @can_follow(start[start.size - 1], page)))
+}
