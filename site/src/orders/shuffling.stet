@@ -1,0 +1,164 @@
+// Finds a new solution that differs from the last one in a chosen number of positions.
+import ./changes { Layer, can_finish, changes_from, is_layer, layers_for, solutions_finish }
+import ./puzzle { Puzzle }
+
+// How far a number of changes is from the number wanted. If any are wanted, changing nothing is
+// the worst of all, or a book that couldn't change just one page would never move.
+pub spec fn miss(changes: Int, wanted: Int, length: Int) -> Int {
+  if changes == 0 and wanted > 0 { length + 1 } else { (changes - wanted).abs() }
+}
+
+// `appeal` scores a page as the next of an order. It only chooses among pages that are known to
+// lead to a good answer, so no claim depends on it.
+pub fn shuffled(
+  puzzle: Puzzle,
+  previous: [Int?],
+  wanted: Size,
+  appeal: fn([Int], Int) -> F64,
+) -> List<Int>? {
+  proved require previous.size == puzzle.length and wanted <= puzzle.length
+  claim if result is some(order) { puzzle.is_solution(order) }
+  claim every other: List<Int> {
+    if puzzle.is_solution(other) {
+      result is some(order)
+        and order.size == puzzle.length
+        and miss(changes_from(previous, order, 0), wanted, puzzle.length)
+          <= miss(changes_from(previous, other, 0), wanted, puzzle.length)
+    }
+  }
+
+  layers = layers_for(puzzle, previous)
+  prove every other: List<Int> {
+    if puzzle.is_solution(other) { layers[0][other[0]][changes_from(previous, other, 0)] }
+  } by {
+    solutions_finish(puzzle, previous, other, 0)
+  }
+
+  total = try nearest_total(layers[0], wanted, puzzle.length)
+  walk(puzzle, previous, layers, total, appeal)
+}
+
+// The possible number of changes that misses `wanted` by least.
+fn nearest_total(first: Layer, wanted: Size, length: Size) -> Int? {
+  proved require every row in first { row.size == length + 1 }
+  claim if result is some(total) {
+    0 <= total <= length and any row in first { row[total] }
+  }
+
+  claim every page in 0..first.size {
+    every other in 0..length + 1 {
+      if first[page][other] {
+        result is some(total) and miss(total, wanted, length) <= miss(other, wanted, length)
+      }
+    }
+  }
+
+  var nearest: Int? = none, least_miss = 0
+  for total in 0..length + 1 {
+    invariant if nearest is some(best) {
+      0 <= best <= length
+        and least_miss == miss(best, wanted, length)
+        and any row in first { row[best] }
+    }
+
+    invariant every page in 0..first.size {
+      every other in 0..total {
+        if first[page][other] {
+          nearest is not none and least_miss <= miss(other, wanted, length)
+        }
+      }
+    }
+
+    this_miss = if total == 0 and wanted > 0 { length + 1 } else { (total - wanted).abs() }
+    if first.any(row => row[total]) and (nearest is none or this_miss < least_miss) {
+      nearest = total
+      least_miss = this_miss
+    }
+  }
+
+  nearest
+}
+
+// Lays pages from first to last. The layers say which lead nowhere, so it never has to go back.
+fn walk(
+  puzzle: Puzzle,
+  previous: [Int?],
+  layers: [Layer],
+  total: Int,
+  appeal: fn([Int], Int) -> F64,
+) -> List<Int> {
+  proved require previous.size == puzzle.length and layers.size == puzzle.length
+  proved require every at in 0..puzzle.length { is_layer(puzzle, previous, at, layers[at]) }
+  proved require any page in 0..puzzle.pages { can_finish(puzzle, previous, 0, page, total) }
+  claim puzzle.is_solution(result) and changes_from(previous, result, 0) == total
+
+  var order = List<Int>(), left = total
+  for at in 0..puzzle.length {
+    invariant order.size == at and puzzle.is_lawful(order)
+    invariant changes_from(previous[..at], order, 0) + left == total
+    invariant if at == puzzle.length {
+      left == 0
+    } else {
+      any page in 0..puzzle.pages {
+        (at == 0 or puzzle.can_follow(order[at - 1], page))
+          and can_finish(puzzle, previous, at, page, left)
+      }
+    }
+
+    page = best_next(puzzle, order, layers[at], left, appeal)
+    prove can_finish(puzzle, previous, at, page, left)
+    proof puzzle.extends(order, page)
+    proof one_more_position(previous, order, page, 0)
+    if previous[at] != page { left -= 1 }
+    order.push(page)
+  }
+
+  order
+}
+
+fn best_next(
+  puzzle: Puzzle,
+  order: [Int],
+  layer: Layer,
+  left: Int,
+  appeal: fn([Int], Int) -> F64,
+) -> Int {
+  proved require every row in layer { 0 <= left < row.size }
+  proved require any page in 0..layer.size { is_option(puzzle, order, layer, left, page) }
+  claim 0 <= result < layer.size and is_option(puzzle, order, layer, left, result)
+
+  var best: Int? = none, best_appeal = 0.0
+  for page in 0..layer.size {
+    invariant if best is some(found) {
+      0 <= found < layer.size and is_option(puzzle, order, layer, left, found)
+    } else {
+      every passed in 0..page { not is_option(puzzle, order, layer, left, passed) }
+    }
+
+    if not is_option(puzzle, order, layer, left, page) { continue }
+    this_appeal = appeal(order, page)
+    if best is none or this_appeal > best_appeal {
+      best = page
+      best_appeal = this_appeal
+    }
+  }
+
+  prove best is not none
+  best else panic("it's proved that there's an option")
+}
+
+fn is_option(puzzle: Puzzle, order: [Int], layer: Layer, left: Int, page: Int) -> Bool {
+  require 0 <= page < layer.size and 0 <= left < layer[page].size
+
+  layer[page][left] and (order.is_empty() or puzzle.can_follow(order[order.size - 1], page))
+}
+
+proof fn one_more_position(previous: [Int?], order: [Int], page: Int, from: Int) {
+  require 0 <= from <= order.size < previous.size
+  decreases order.size - from
+  claim changes_from(previous[..order.size + 1], order + [page], from)
+    == changes_from(previous[..order.size], order, from)
+      + if previous[order.size] == page { 0 } else { 1 }
+
+  if from < order.size { one_more_position(previous, order, page, from + 1) }
+}
