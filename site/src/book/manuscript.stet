@@ -1,0 +1,117 @@
+// All that the composer decides: the pages, the rules for joining them, and the bookmarks.
+import big { Nat }
+import json { Json }
+import ../music/bars { Bar }
+import ../music/joins { Rules }
+import ../orders/counting { count_solutions, solutions_from }
+import ../orders/puzzle { Puzzle }
+
+pub const bars_in_waltz = 16
+
+// The work of a count grows with the square of this, and is done again at every edit.
+pub const most_pages = 64
+
+pub type Position = Int where 0 <= it < bars_in_waltz
+
+pub data Page is Json { name: Text, bar: Bar, is_opening: Bool = false, is_ending: Bool = false }
+
+pub data Manuscript is Json {
+  pages: List<Page> = [],
+  rules: Rules = Rules {},
+  // For each position in the waltz, the index of the page that's held there.
+  bookmarks: List<Int?> = List.filled(bars_in_waltz, none),
+}
+  where pages.size <= most_pages
+    and bookmarks.size == bars_in_waltz
+    and bookmarks.all(mark => if mark is some(page) { 0 <= page < pages.size } else { true })
+
+// What a waltz is. The order has the index of the page at each position.
+pub spec fn Manuscript.is_waltz(self, order: [Int]) -> Bool {
+  order.size == 16
+    and (every at in 0..16 { 0 <= order[at] < @pages.size })
+    and @pages[order[0]].is_opening
+    and @pages[order[15]].is_ending
+    and (every at in 1..16 {
+      @rules.can_join(@pages[order[at - 1]].bar, @pages[order[at]].bar)
+    })
+    and (every at in 1..16 { @rules.may_repeat or order[at - 1] != order[at] })
+    and (every at in 0..16 {
+      if @bookmarks[at] is some(page) { order[at] == page }
+    })
+}
+
+pub fn Manuscript.can_follow(self, from: Int, to: Int) -> Bool {
+  require 0 <= from < @pages.size and 0 <= to < @pages.size
+
+  (@rules.may_repeat or from != to) and @rules.can_join(@pages[from].bar, @pages[to].bar)
+}
+
+fn Manuscript.can_stand(self, at: Int, page: Int) -> Bool {
+  require 0 <= at < bars_in_waltz and 0 <= page < @pages.size
+
+  (at > 0 or @pages[page].is_opening)
+    and (at < bars_in_waltz - 1 or @pages[page].is_ending)
+    and (@bookmarks[at] is none or @bookmarks[at] == page)
+}
+
+pub fn Manuscript.puzzle(self) -> Puzzle {
+  claim result.pages == @pages.size and result.length == 16
+  claim every order: List<Int> { result.is_solution(order) == @is_waltz(order) }
+
+  size = @pages.size
+  Puzzle {
+    pages: size,
+    length: bars_in_waltz,
+    joins: List.filled_by(size, from => List.filled_by(size, to => @can_follow(from, to))),
+    fits: List.filled_by(bars_in_waltz, at => List.filled_by(size, page => @can_stand(at, page))),
+  }
+}
+
+pub fn Manuscript.count_waltzes(self) -> Nat {
+  claim result.value() == solutions_from(@puzzle(), [], 16)
+
+  count_solutions(@puzzle())
+}
+
+pub fn Manuscript.bookmark_count(self) -> Int { @bookmarks.count(mark => mark is not none) }
+
+pub fn Manuscript.without_bookmarks(self) -> Manuscript {
+  Manuscript { pages: @pages, rules: @rules }
+}
+
+// Holds a page at a position, or with none, frees the position.
+pub fn Manuscript.with_bookmark(self, at: Position, page: Int?) -> Manuscript {
+  var bookmarks = @bookmarks
+  bookmarks[at] = page
+  Manuscript { ..self, bookmarks }
+}
+
+// Replaces the page at an index, or adds one if the index is just past the last.
+pub fn Manuscript.with_page(self, index: Int, page: Page) -> Manuscript {
+  var pages = @pages
+  if index == pages.size { pages.push(page) } else { pages[index] = page }
+  Manuscript { ..self, pages }
+}
+
+pub fn Manuscript.without_page(self, torn: Int) -> Manuscript {
+  require 0 <= torn < @pages.size
+
+  // Every other bookmark still holds the same page, though its index may have changed.
+  claim every at in 0..16 {
+    if @bookmarks[at] is some(page) and page != torn {
+      result.bookmarks[at] is some(moved) and result.pages[moved] == @pages[page]
+    } else {
+      result.bookmarks[at] is none
+    }
+  }
+
+  var pages = @pages
+  _ = pages.remove(torn)
+  Manuscript { pages, rules: @rules, bookmarks: @bookmarks.map(mark => renumbered(mark, torn)) }
+}
+
+// What a page's index becomes once the page at `torn` has gone.
+pub fn renumbered(page: Int?, torn: Int) -> Int? {
+  index = try page
+  if index == torn { none } else if index > torn { index - 1 } else { index }
+}

@@ -1,0 +1,14 @@
+import ../music/bars { written }
+import ./manuscript { Manuscript, Page }
+
+pub fn plain(name: Str, tune: Str) -> Page { Page { name, bar: written(:a_minor, tune) } }
+pub fn opening(name: Str, tune: Str) -> Page { Page { ..plain(name, tune), is_opening: true } }
+pub fn ending(name: Str, tune: Str) -> Page { Page { ..plain(name, tune), is_ending: true } }
+
+// Each of these may follow either of the others, so a waltz is a walk of 15 steps from one corner
+// of a triangle to another. There are (2^15 + 1) / 3 of those, which is 10,923.
+pub fn triangle() -> Manuscript {
+  Manuscript {
+    pages: [opening("Dawn", "A....."), plain("Noon", "B....."), ending("Dusk", "c.....")],
+  }
+}
