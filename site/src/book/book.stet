@@ -1,0 +1,82 @@
+// A manuscript together with the waltz that it's open at.
+import ../orders/changes { changes_from }
+import ../orders/shuffling { miss, shuffled }
+import ./manuscript { Manuscript, Page, bars_in_waltz, renumbered }
+import ./taste { Taste }
+
+// How many pages should change between performances.
+pub type Nervousness = Int where 0 <= it <= bars_in_waltz
+
+pub type Book { pub readonly manuscript: Manuscript, pub readonly waltz: List<Int>? }
+  claim if @waltz is some(order) { @manuscript.is_waltz(order) }
+  // The book is never without a waltz if its pages can make one.
+  claim every order: List<Int> {
+    if @manuscript.is_waltz(order) { @waltz is not none }
+  }
+
+// Opens a manuscript at the waltz that comes nearest to changing `wanted` pages of `previous`.
+pub fn Book.new(manuscript: Manuscript, previous: [Int?], wanted: Nervousness, seed: Int) -> Book {
+  require previous.size == bars_in_waltz
+  claim identical(result.manuscript, manuscript)
+  claim result.is_nearest(previous, wanted)
+
+  var taste = Taste(manuscript, previous, wanted, seed)
+  waltz =
+    shuffled(manuscript.puzzle(), previous, wanted, (order, page) => taste.appeal(order, page))
+  Book { manuscript: copy manuscript, waltz }
+}
+
+pub spec fn Book.is_nearest(self, previous: [Int?], wanted: Int) -> Bool {
+  previous.size == 16 and every other: List<Int> {
+    if @manuscript.is_waltz(other) and @waltz is some(order) {
+      miss(changes_from(previous, order, 0), wanted, 16)
+        <= miss(changes_from(previous, other, 0), wanted, 16)
+    }
+  }
+}
+
+pub fn Book.fresh(manuscript: Manuscript, seed: Int) -> Book {
+  Book(manuscript, List<Int?>.filled(bars_in_waltz, none), 0, seed)
+}
+
+// The index of the page at each position. They're all none if there's no waltz.
+pub fn Book.positions(self) -> List<Int?> {
+  claim result.size == 16
+  claim if @waltz is some(order) {
+    every at in 0..16 { result[at] == order[at] }
+  }
+
+  order = @waltz else return List.filled(bars_in_waltz, none)
+  order.map(page => some(page))
+}
+
+// The waltz's pages as they're played, which is an empty list if there's no waltz.
+pub fn Book.pages_in_order(self) -> List<Page> {
+  order = @waltz else return []
+  order.map(page => @manuscript.pages[page])
+}
+
+pub fn Book.shuffle(edit self, nervousness: Nervousness, seed: Int) {
+  claim identical(@manuscript, old @manuscript)
+  claim @is_nearest((old self).positions(), nervousness)
+
+  // A shuffle never loses the waltz, or moves a bookmarked page.
+  claim if old @waltz is some(before) {
+    @waltz is some(after) and every at in 0..16 {
+      if @manuscript.bookmarks[at] is not none { after[at] == before[at] }
+    }
+  }
+
+  self = Book(@manuscript, @positions(), nervousness, seed)
+}
+
+// The book after an edit, which moves as few of the waltz's pages as it can.
+pub fn Book.revised(self, manuscript: Manuscript, seed: Int) -> Book {
+  claim identical(result.manuscript, manuscript) and result.is_nearest(@positions(), 0)
+
+  Book(manuscript, @positions(), 0, seed)
+}
+
+pub fn Book.without_page(self, torn: Int, seed: Int) -> Book {
+  Book(@manuscript.without_page(torn), @positions().map(page => renumbered(page, torn)), 0, seed)
+}

@@ -1,0 +1,42 @@
+import ../music/joins { Rules }
+import ./starter { starter }
+
+fn changed_by_shuffle(edit book: Book, nervousness: Nervousness, seed: Int) -> List<Int> {
+  before = book.positions()
+  book.shuffle(nervousness, seed)
+  List.filled_by(16, at => Int(at)).filter(at => book.positions()[at] != before[at])
+}
+
+test "the starter book changes just as many pages as each mark on the dial" {
+  var book = Book.fresh(starter, 1)
+  for nervousness in 0..=16 {
+    expect changed_by_shuffle(edit book, nervousness, nervousness).size == nervousness
+  }
+}
+
+test "changes are spread over the whole waltz, and every usable page gets played" {
+  var book = Book.fresh(starter, 1), changes = [0; 16], played = Set<Text>()
+  for seed in 0..60 {
+    for at in changed_by_shuffle(edit book, 4, seed) { changes[at] += 1 }
+    for page in book.pages_in_order() { played.add(page.name) }
+  }
+
+  // An even spread would be 15 each.
+  expect changes.all(count => 5 <= count <= 25)
+  expect played.size == 20
+}
+
+test "a book with every page bookmarked doesn't move" {
+  first = Book.fresh(starter, 2)
+  var book = first.revised(Manuscript { ..starter, bookmarks: first.positions() }, 3)
+  book.shuffle(16, 4)
+  expect book.waltz == first.waltz
+}
+
+test "an edit that leaves the waltz lawful doesn't move it" {
+  book = Book.fresh(starter, 5)
+  expect book.revised(Manuscript { ..starter, rules: Rules { leap: 9 } }, 6).waltz == book.waltz
+
+  unused = starter.pages.find_where(page => not book.pages_in_order().has(page)) else panic("none")
+  expect book.without_page(unused, 7).pages_in_order() == book.pages_in_order()
+}

@@ -1,0 +1,38 @@
+// Chooses among lawful pages, so that a waltz has phrases and doesn't harp on one bar. Nothing here
+// can break a rule.
+import random { Rng }
+import ./manuscript { Manuscript, Page, bars_in_waltz }
+
+pub type Taste { pages: List<Page>, previous: List<Int?>, restless: List<Int>, rng: Rng }
+
+// The positions that should change are drawn beforehand. A waltz is laid from its first bar, so
+// otherwise the changes would all be spent near the start.
+pub fn Taste.new(manuscript: Manuscript, previous: [Int?], changes: Size, seed: Int) -> Taste {
+  var rng = random.new(seed)
+  free = List.filled_by(bars_in_waltz, at => Int(at)).filter(at => manuscript.bookmarks[at] is none)
+  restless = rng.sample(free, changes)
+  Taste { pages: copy manuscript.pages, previous, restless, rng }
+}
+
+// How much the book would like this page to come next.
+pub fn Taste.appeal(edit self, order: [Int], page: Int) -> F64 {
+  at = order.size
+  is_as_planned = (@previous[at] != page) == @restless.has(at)
+  uses = order.count(other => other == page) + @previous[at + 1..].count(other => other == page)
+  is_same_chord = order.last() is some(last) and @pages[last].bar.chord == @pages[page].bar.chord
+
+  var score = 3.0 * @rng.float() + phrasing(@pages[page], at) - F64(uses)
+  if is_as_planned { score += 100.0 }
+  if is_same_chord { score -= 1.0 }
+  score
+}
+
+// A waltz has two halves of eight bars, and takes a breath at every fourth.
+fn phrasing(page: Page, at: Int) -> F64 {
+  var score = 0.0
+  if page.is_opening and at == 8 { score += 2.0 }
+  if page.is_ending and at % 8 != 7 { score -= 3.0 }
+  if (page.bar.notes().size <= 2) == (at % 4 == 3) { score += 1.5 }
+  if page.bar.chord == :e_seventh and at is 7 | 14 { score += 2.0 }
+  score
+}
