@@ -10,16 +10,14 @@ pub fn Reach.has_place(self, at: Int, page: Int) -> Bool {
   @from_start[at][page] and @to_end[at][page]
 }
 
-pub fn Reach.places(self, page: Int) -> List<Int> {
-  List.filled_by(@to_end.size, at => Int(at)).filter(at => @has_place(at, page))
+pub spec fn is_place(puzzle: Puzzle, at: Int, page: Int) -> Bool {
+  0 <= at < puzzle.length
+    and any order: List<Int> { puzzle.is_solution(order) and order[at] == page }
 }
 
 pub fn reach_of(puzzle: Puzzle) -> Reach {
   claim every at in 0..puzzle.length {
-    every page in 0..puzzle.pages {
-      result.has_place(at, page)
-        == any order: List<Int> { puzzle.is_solution(order) and order[at] == page }
-    }
+    every page in 0..puzzle.pages { result.has_place(at, page) == is_place(puzzle, at, page) }
   } by {
     places_are_exact(puzzle, at, page)
   }

@@ -6,7 +6,7 @@ test "a page's places are those at which some solution has it" (seed: u32) {
   reach = reach_of(puzzle)
   for page in 0..puzzle.pages {
     for at in 0..puzzle.length {
-      expect reach.places(page).has(at) == solutions.any(order => order[at] == page)
+      expect reach.has_place(at, page) == solutions.any(order => order[at] == page)
     }
   }
 }

@@ -1,0 +1,150 @@
+// Says why a page is in no waltz, and what kind of neighbor it lacks.
+import ../music/bars { Bar, Step, note_name, pitch, top_step }
+import ../music/chords { Chord }
+import ../music/joins { Rules }
+import ../orders/reach { Reach, is_place, reach_of }
+import ./manuscript { Manuscript, bars_in_waltz }
+
+pub type Side = before | after
+
+pub type Lack =
+  | neighbor(Side)     // No other page joins it on this side.
+  | way_through(Side)  // Some do, but they don't lead to an opening or an ending.
+  | detour             // It lies between an opening and an ending, but never in just sixteen bars.
+
+// What each page lacks. Bookmarks are left out, since they come and go.
+pub fn lacks_of(manuscript: Manuscript) -> List<List<Lack>> {
+  claim result.size == manuscript.pages.size
+  claim every page in 0..result.size {
+    result[page].is_empty() == is_in_a_waltz(manuscript.without_bookmarks(), page)
+  }
+
+  free = manuscript.without_bookmarks()
+  reach = reach_of(free.puzzle())
+  var lacks = List<List<Lack>>()
+  for page in 0..free.pages.size {
+    invariant lacks.size == page
+    invariant every done in 0..page { lacks[done].is_empty() == is_in_a_waltz(free, done) }
+
+    lacks.push(if is_used(free, reach, page) { [] } else { diagnose(free, reach, page) })
+  }
+
+  lacks
+}
+
+pub spec fn is_in_a_waltz(manuscript: Manuscript, page: Int) -> Bool {
+  any at in 0..16 {
+    any order: List<Int> { manuscript.is_waltz(order) and order[at] == page }
+  }
+}
+
+fn is_used(manuscript: Manuscript, reach: Reach, page: Int) -> Bool {
+  proved require every at in 0..16 {
+    reach.has_place(at, page) == is_place(manuscript.puzzle(), at, page)
+  }
+
+  claim result == is_in_a_waltz(manuscript, page)
+
+  for at in 0..bars_in_waltz {
+    invariant every passed in 0..at { not is_place(manuscript.puzzle(), passed, page) }
+
+    if reach.has_place(at, page) { return true }
+  }
+
+  prove every at in 0..16 {
+    every order: List<Int> {
+      if manuscript.is_waltz(order) { order[at] != page }
+    }
+  } by {
+    prove not is_place(manuscript.puzzle(), at, page)
+  }
+
+  false
+}
+
+fn diagnose(manuscript: Manuscript, reach: Reach, page: Int) -> List<Lack> {
+  claim result.size > 0
+
+  var lacks = List<Lack>()
+  for side in Side.all {
+    if leads_out(reach, page, side) { continue }
+    is_alone = neighbors(manuscript, page, side).is_empty()
+    lacks.push(if is_alone { :neighbor(side) } else { :way_through(side) })
+  }
+
+  if lacks.is_empty() { [:detour] } else { lacks }
+}
+
+// Whether some pages lead from this one back to an opening, or on to an ending.
+pub fn leads_out(reach: Reach, page: Int, side: Side) -> Bool {
+  match side {
+    :before => reach.from_start.any(row => row[page])
+    :after => reach.to_end.any(row => row[page])
+  }
+}
+
+// The names of the other pages that may stand on one side of a page.
+pub fn neighbors(manuscript: Manuscript, page: Int, side: Side) -> List<Text> {
+  var names = List<Text>()
+  for index, other in manuscript.pages {
+    (from, to) = if side == :before { (Int(index), page) } else { (page, Int(index)) }
+    if index != page and manuscript.can_follow(from, to) { names.push(other.name) }
+  }
+
+  names
+}
+
+// A chord, and the note at the edge that faces a bar.
+pub data Edge { chord: Chord, step: Step }
+
+pub fn Edge.bar(self) -> Bar {
+  Bar { chord: @chord, melody: [@step, none, none, none, none, none] }
+}
+
+// Every edge that a neighbor on one side of a bar could have.
+pub fn fitting_edges(rules: Rules, bar: Bar, side: Side) -> List<Edge> {
+  edges = Chord.all.flat_map(chord => List.filled_by(top_step + 1, step => Edge { chord, step }))
+  edges.filter(edge => fits_beside(rules, bar, edge.bar(), side))
+}
+
+pub fn fits_beside(rules: Rules, bar: Bar, neighbor: Bar, side: Side) -> Bool {
+  if side == :before { rules.can_join(neighbor, bar) } else { rules.can_join(bar, neighbor) }
+}
+
+pub fn Lack.complaint(self) -> Str {
+  match self {
+    :neighbor(:before) => "No page can come before it."
+    :neighbor(:after) => "No page can follow it."
+    :way_through(:before) => "No opening leads to it in time."
+    :way_through(:after) => "It can't reach an ending in time."
+    :detour => "It's on the way from an opening to an ending, but never in just sixteen bars."
+  }
+}
+
+pub fn Lack.remedy(self, rules: Rules, bar: Bar) -> Text {
+  match self {
+    :neighbor(side) => "It needs {wanted(rules, bar, side)}."
+    :way_through(:before) => "It needs {wanted(rules, bar, :before)}, that an opening leads to."
+    :way_through(:after) => "It needs {wanted(rules, bar, :after)}, that leads to an ending."
+    :detour => "It needs a way of another length: {wanted(rules, bar, :after)}, or {wanted(rules, bar, :before)}."
+  }
+}
+
+// Such as "a page after it in E7 or B7, starting on a note from F5 to A5".
+fn wanted(rules: Rules, bar: Bar, side: Side) -> Text {
+  // There's always an edge, since every rule lets a chord and a note stay as they are.
+  edges = fitting_edges(rules, bar, side).sorted_by(edge => pitch(edge.chord, edge.step))
+  names = edges.map(edge => note_name(edge.chord, edge.step))
+  (lowest, highest) = (names[0], names[names.size - 1])
+  notes = if lowest == highest { "on {lowest}" } else { "on a note from {lowest} to {highest}" }
+  chords = Chord.all.filter(chord => edges.any(edge => edge.chord == chord))
+  verb = if side == :before { "ending" } else { "starting" }
+  "a page {side.name} it in {either(chords)}, {verb} {notes}"
+}
+
+pub fn either(chords: [Chord]) -> Text {
+  if chords.size == Chord.all.size { return "any chord" }
+  symbols = chords.map(chord => chord.symbol)
+  last = symbols.size - 1
+  if last == 0 { symbols[0] } else { "{symbols[..last].join(", ")} or {symbols[last]}" }
+}
