@@ -1,11 +1,65 @@
 import test_tabs { css, open_tab }
+import ./book/samples { triangle }
+import ./visits { count_in, differences, open_with, waltz_in }
 
 with test_tabs
 
 test "a newcomer finds a waltz of sixteen bars, from an opening to an ending" {
   tab = open_tab("/")
-  names = tab.texts(css("#waltz .name"))
+  names = waltz_in(tab)
   expect names.size == 16
   expect names[0] is "Candle" | "Moth" | "Key"
   expect names[15] is "Ember" | "Hush"
+}
+
+test "the count is shown in full" { expect count_in(open_with(triangle())) == "10,923" }
+
+test "a shuffle changes as many pages as the dial says, and marks them" {
+  tab = open_tab("/")
+  for nervousness in [0, 2, 7, 16] {
+    tab.type("Nervousness", "{nervousness}")
+    expect tab.is_visible("{nervousness} pages change between waltzes")
+    before = waltz_in(tab)
+    tab.click("Shuffle now")
+    changed = differences(before, waltz_in(tab))
+    expect changed.size == nervousness
+    expect tab.texts(css(".changed .position")) == changed
+    expect tab.is_visible("The last shuffle changed {nervousness} pages.")
+  }
+}
+
+test "a shuffle says so if it can't change as many pages as were wanted" {
+  tab = open_with(triangle())
+  tab.type("Nervousness", "16")
+  tab.click("Shuffle now")
+  expect tab.is_visible("The last shuffle changed 14 pages, as no waltz differed by just 16.")
+}
+
+test "the dial follows a pointer only while it's held" {
+  tab = open_tab("/")
+  knob = css(".dial svg")
+  tab.point_at(knob, 0.0, -50.0)
+  tab.pointer_down()
+  expect tab.value("Nervousness") == "8"
+  tab.point_at(knob, 60.0, 0.0)
+  tab.pointer_up()
+  tab.point_at(knob, -60.0, 0.0)
+  expect tab.value("Nervousness") == "14"
+}
+
+test "the waltz and the dial outlast a reload" {
+  tab = open_tab("/")
+  tab.type("Nervousness", "9")
+  tab.click("Shuffle now")
+  before = waltz_in(tab)
+  tab.reload()
+  expect waltz_in(tab) == before and tab.value("Nervousness") == "9"
+}
+
+test "damaged storage leaves a book that works" {
+  tab = open_tab("/")
+  tab.store(:local, "manuscript", `{"pages":[],"bookmarks":[7]}`)
+  tab.store(:local, "order", each("[1,2]", "[-1,99,0,0,0,0,0,0,0,0,0,0,0,0,0,0]"))
+  tab.reload()
+  expect waltz_in(tab).size == 16
 }

@@ -13,6 +13,8 @@ pub const most_pages = 64
 
 pub type Position = Int where 0 <= it < bars_in_waltz
 
+pub const all_positions = List<Int>.filled_by(bars_in_waltz, at => at)
+
 pub data Page is Json { name: Text, bar: Bar, is_opening: Bool = false, is_ending: Bool = false }
 
 pub data Manuscript is Json {

@@ -1,7 +1,7 @@
 // Chooses among lawful pages, so that a waltz has phrases and doesn't harp on one bar. Nothing here
 // can break a rule.
 import random { Rng }
-import ./manuscript { Manuscript, Page, bars_in_waltz }
+import ./manuscript { Manuscript, Page, all_positions }
 
 pub type Taste { pages: List<Page>, previous: List<Int?>, restless: List<Int>, rng: Rng }
 
@@ -9,7 +9,7 @@ pub type Taste { pages: List<Page>, previous: List<Int?>, restless: List<Int>, r
 // otherwise the changes would all be spent near the start.
 pub fn Taste.new(manuscript: Manuscript, previous: [Int?], changes: Size, seed: Int) -> Taste {
   var rng = random.new(seed)
-  free = List.filled_by(bars_in_waltz, at => Int(at)).filter(at => manuscript.bookmarks[at] is none)
+  free = all_positions.filter(at => manuscript.bookmarks[at] is none)
   restless = rng.sample(free, changes)
   Taste { pages: copy manuscript.pages, previous, restless, rng }
 }

@@ -1,10 +1,40 @@
 // The book that's on the desk, and every way to change it.
+import storage
 import ../book/book { Book }
+import ../book/manuscript { all_positions, bars_in_waltz }
 import ../book/starter { starter }
+import ./settings
 
-pub var open_book = Book.fresh(starter, new_seed())
+pub data Shuffle { wanted: Int, changed: List<Int> }
+type SavedOrder = List<Int?> where it.size == bars_in_waltz
+
+const no_order: SavedOrder = List.filled(bars_in_waltz, none)
+
+// Tabs share the manuscript, but each shuffles by itself. The order is only read as a tab opens.
+live saved = storage.slot("manuscript", starter, on.outside_change: follow_other_tab())
+live saved_order = storage.slot("order", no_order)
+
+pub var open_book = Book(@saved.value, @saved_order.value, 0, new_seed())
+
+// This is forgotten if the waltz changes in any other way.
+pub var last_shuffle: Shuffle? = none
 
 pub live manuscript = @open_book.manuscript
 pub live waltz = @open_book.pages_in_order()
+pub live count = @manuscript.count_waltzes()
+
+pub fn shuffle() {
+  before = @open_book.positions()
+  wanted = settings.chosen.nervousness
+  @open_book.shuffle(wanted, new_seed())
+  after = @open_book.positions()
+  @last_shuffle = Shuffle { wanted, changed: all_positions.filter(at => after[at] != before[at]) }
+  @saved_order.set(after)
+}
+
+fn follow_other_tab() {
+  @open_book = @open_book.revised(@saved.value, new_seed())
+  @last_shuffle = none
+}
 
 fn new_seed() -> Int { Random.below(1 << 31) }

@@ -1,0 +1,12 @@
+.stage {
+  display: grid;
+  grid-template-columns: minmax(0, 1fr) minmax(0, 2.1fr) minmax(0, 1fr);
+  align-items: center;
+  gap: 1rem 2rem;
+}
+
+.wing { container-type: inline-size; display: grid; justify-items: center; gap: 0.8rem; }
+.tally { display: grid; margin: 0; color: var(--mist); line-height: 1.3; text-align: center; }
+
+/* The count is never rounded or cut, so it shrinks to fit however long it gets. */
+#count { color: #fff3d6; font-size: min(2.6rem, 195cqi / var(--figures)); font-weight: 400; }

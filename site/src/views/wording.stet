@@ -1,0 +1,31 @@
+// Numbers put into words.
+
+// Puts commas in a run of digits, which may be too long for an Int.
+pub fn grouped(digits: Str) -> Text {
+  if digits.size <= 3 { return digits }
+  "{grouped(digits[..digits.size - 3])},{digits[digits.size - 3..]}"
+}
+
+expect grouped("0") == "0"
+expect grouped("123456") == "123,456"
+expect grouped("6132610415680998648961") == "6,132,610,415,680,998,648,961"
+
+pub table mood(nervousness: Int) -> Str {
+  0       => "Serene"
+  1..=3   => "Uneasy"
+  4..=7   => "Fidgety"
+  8..=11  => "Jittery"
+  12..=15 => "Frantic"
+  else    => "Beside itself"
+}
+
+pub fn shuffle_report(changed: Int, wanted: Int) -> Text {
+  pages = changed.with_noun("page", "pages")
+  if changed == wanted {
+    "The last shuffle changed {pages}."
+  } else if changed == 0 {
+    "The last shuffle changed nothing, as this is the only waltz."
+  } else {
+    "The last shuffle changed {pages}, as no waltz differed by just {wanted}."
+  }
+}

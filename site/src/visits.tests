@@ -1,0 +1,19 @@
+// What the page tests share.
+import json
+import test_tabs { BrowserTab, css, open_blank_tab }
+import ./book/manuscript { Manuscript, all_positions }
+
+pub fn open_with(manuscript: Manuscript) -> BrowserTab {
+  tab = open_blank_tab()
+  tab.store(:local, "manuscript", json.encode(manuscript))
+  tab.visit("/")
+  tab
+}
+
+pub fn waltz_in(tab: BrowserTab) -> List<Text> { tab.texts(css("#waltz .name")) }
+pub fn count_in(tab: BrowserTab) -> Text { tab.texts(css("#count")).join("") }
+
+// The bars, counting from 1, at which two waltzes differ.
+pub fn differences(before: [Text], after: [Text]) -> List<Text> {
+  all_positions.filter(at => before[at] != after[at]).map(at => "{at + 1}")
+}
