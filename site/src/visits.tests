@@ -17,3 +17,6 @@ pub fn count_in(tab: BrowserTab) -> Text { tab.texts(css("#count")).join("") }
 pub fn differences(before: [Text], after: [Text]) -> List<Text> {
   all_positions.filter(at => before[at] != after[at]).map(at => "{at + 1}")
 }
+
+// The button that bookmarks a bar, counting from 1.
+pub fn place(bar: Int) -> Text { css("#waltz li:nth-child({bar}) .place") }

@@ -1,7 +1,7 @@
 // The book that's on the desk, and every way to change it.
 import storage
 import ../book/book { Book }
-import ../book/manuscript { all_positions, bars_in_waltz }
+import ../book/manuscript { Manuscript, Position, all_positions, bars_in_waltz }
 import ../book/starter { starter }
 import ./settings
 
@@ -22,6 +22,8 @@ pub var last_shuffle: Shuffle? = none
 pub live manuscript = @open_book.manuscript
 pub live waltz = @open_book.pages_in_order()
 pub live count = @manuscript.count_waltzes()
+pub live unmarked = @manuscript.without_bookmarks()
+pub live unmarked_count = @unmarked.count_waltzes()
 
 pub fn shuffle() {
   before = @open_book.positions()
@@ -30,6 +32,20 @@ pub fn shuffle() {
   after = @open_book.positions()
   @last_shuffle = Shuffle { wanted, changed: all_positions.filter(at => after[at] != before[at]) }
   @saved_order.set(after)
+}
+
+pub fn toggle_bookmark(at: Position) {
+  page = if @manuscript.bookmarks[at] is none { @open_book.positions()[at] } else { none }
+  revise(@manuscript.with_bookmark(at, page))
+}
+
+pub fn revise(revision: Manuscript) { adopt(@open_book.revised(revision, new_seed())) }
+
+fn adopt(take edited: Book) {
+  if edited.waltz != @open_book.waltz { @last_shuffle = none }
+  @open_book = edited
+  @saved.set(@manuscript)
+  @saved_order.set(@open_book.positions())
 }
 
 fn follow_other_tab() {

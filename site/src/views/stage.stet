@@ -18,12 +18,17 @@ pub view Stage() {
 
 view Tally() {
   figure = grouped(desk.count.decimal())
+  noun = if figure == "1" { "waltz" } else { "waltzes" }
+  bookmarks = desk.manuscript.bookmark_count()
 
   <p class="tally" role="status">
     <span>"This book knows exactly"</span>
     <strong id="count" style.--figures={figure.size}>{figure}</strong>
-    <span>
-      if figure == "1" { "waltz" } else { "waltzes" }
-    </span>
+    if bookmarks == 0 {
+      <span>"{noun} of sixteen bars"</span>
+    } else {
+      <span>"{noun} with your {bookmarks.with_noun("bookmark", "bookmarks")}"</span>
+      <small>"and {grouped(desk.unmarked_count.decimal())} without"</small>
+    }
   </p>
 }

@@ -9,8 +9,41 @@ ol {
 
 li { position: relative; margin: 0; }
 .position { color: var(--gold); font-weight: 700; }
+.chooser { display: flex; align-items: center; gap: 0.2rem; min-height: 1.5rem; padding: 0 0.3rem; color: var(--mist); }
+.place { position: relative; display: block; width: 100%; }
+.heading button { margin-left: auto; }
+
+.ribbon {
+  position: absolute;
+  top: -0.9rem;
+  right: 0.55rem;
+  width: 1.05rem;
+  height: 1.5rem;
+  clip-path: polygon(0 0, 100% 0, 100% 100%, 50% calc(100% - 0.45rem), 0 100%);
+  background: #6d5c82;
+  transition: height 0.2s, background-color 0.2s;
+}
+
+.place:hover .ribbon { height: 1.9rem; }
+.place[aria-pressed="true"] .ribbon { height: 3rem; background: var(--ribbon); }
+
+.stumped {
+  display: grid;
+  justify-items: center;
+  align-content: center;
+  gap: 0.8rem;
+  min-height: 16.2rem;
+  padding: 1rem;
+  border: 1px dashed var(--edge);
+  border-radius: 0.8rem;
+  text-align: center;
+}
+
+.stumped p { max-width: 36rem; margin: 0; font-size: 1.2rem; }
+.stumped .row { justify-content: center; }
+
 .changed .position::after { content: "new"; margin-left: 0.4em; color: #9fe3c4; font-style: italic; font-weight: 400; }
-.flutter { animation: flutter 0.7s calc(var(--position) * 30ms) ease-out backwards; }
+.flutter { display: block; animation: flutter 0.7s calc(var(--position) * 30ms) ease-out backwards; }
 
 @keyframes flutter {
   from { opacity: 0; transform: perspective(30rem) translateY(-2.5rem) rotateY(-110deg) rotate(-12deg); }

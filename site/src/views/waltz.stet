@@ -1,30 +1,92 @@
-// The sixteen pages of the waltz, in order.
-import ../book/manuscript { Page, Position }
+// The sixteen pages of the waltz, in order, and their bookmarks.
+import icons { Icon }
+import widgets/menus
+import ../book/manuscript { Page, Position, bars_in_waltz }
+import ../orders/reach { reach_of }
 import ../state/desk
 import ./leaf { Leaf }
 import ./wording { shuffle_report }
 
 pub view Waltz() {
-  <section id="waltz" aria-labelledby="waltz-title">
+  <section id="waltz" aria-labelledby="waltz-title" tabindex="-1">
     <header class="heading">
       <h2 id="waltz-title">"This waltz"</h2>
+      <p>"Press a page to bookmark it, and it stays put."</p>
       if desk.last_shuffle is some(shuffle) {
-        <p id="report">{shuffle_report(shuffle.changed.size, shuffle.wanted)}</p>
+        <p><i>{shuffle_report(shuffle.changed.size, shuffle.wanted)}</i></p>
+      }
+      if desk.manuscript.bookmark_count() > 0 {
+        <button class="link" on.click={desk.revise(desk.unmarked)}>"Lift all bookmarks"</button>
       }
     </header>
-    <ol>
-      for at, page in desk.waltz key at {
-        <Place at={at} page={page}/>
-      }
-    </ol>
+    if desk.waltz.is_empty() {
+      <NoWaltz/>
+    } else {
+      <ol>
+        for at, page in desk.waltz key at { <Place at={at} page={page}/> }
+      </ol>
+    }
   </section>
 }
 
 view Place(at: Position, page: Page) {
   <li class.changed={desk.last_shuffle?.changed.has(at) else false}>
-    <span class="position">"{at + 1}"</span>
-
-    // The key makes a new element for a new page, which then flutters into place.
-    <div class="flutter" key={page.name} style.--position={at}><Leaf page={page}/></div>
+    <menus.Menu class="plain chooser" aria-label="Choose the page for bar {at + 1}">
+      view label() {
+        <span class="position">"{at + 1}"</span><Icon name={icons.chevron_down}/>
+      }
+      <Choices at={at}/>
+    </menus.Menu>
+    <button
+      class="plain place"
+      aria-label="Bookmark {page.name} at bar {at + 1}"
+      aria-pressed={desk.manuscript.bookmarks[at] is not none}
+      on.click={desk.toggle_bookmark(at)}
+    >
+      // The key makes a new element for a new page, which then flutters into place.
+      <span class="flutter" key={page.name} style.--position={at}><Leaf page={page}/></span>
+      <span class="ribbon"></span>
+    </button>
   </li>
+}
+
+// The pages that could be bookmarked at a position, given the other bookmarks.
+view Choices(at: Position) {
+  live places = reach_of(desk.manuscript.with_bookmark(at, none).puzzle())
+
+  for index, page in desk.manuscript.pages key index {
+    if not @places.has_place(at, index) { continue }
+    <menus.MenuItem on.click={desk.revise(desk.manuscript.with_bookmark(at, index))}>
+      "{page.name} ({page.bar.chord.symbol})"
+    </menus.MenuItem>
+  }
+}
+
+view NoWaltz() {
+  <div class="stumped">
+    <p role="alert">{why_no_waltz()}</p>
+    <div class="row">
+      for at in 0..bars_in_waltz {
+        page = desk.manuscript.bookmarks[at] else continue
+        <button on.click={desk.toggle_bookmark(at)}>
+          <Icon name={icons.bookmark_x}/>"Lift {desk.manuscript.pages[page].name} from bar {at + 1}"
+        </button>
+      }
+    </div>
+  </div>
+}
+
+fn why_no_waltz() -> Text {
+  pages = desk.manuscript.pages
+  if pages.is_empty() {
+    "The book is blank. Write some pages, and tag an opening and an ending."
+  } else if not pages.any(page => page.is_opening) {
+    "The book can't begin. Tag a page as an opening."
+  } else if not pages.any(page => page.is_ending) {
+    "The book can't finish. Tag a page as an ending."
+  } else if desk.unmarked_count.is_zero() {
+    "No sixteen bars lead from an opening to an ending. Loosen the rules, or write more pages."
+  } else {
+    "No waltz fits these bookmarks. Lift some, or take back your last change."
+  }
 }

@@ -24,7 +24,7 @@ pub fn shuffle_report(changed: Int, wanted: Int) -> Text {
   if changed == wanted {
     "The last shuffle changed {pages}."
   } else if changed == 0 {
-    "The last shuffle changed nothing, as this is the only waltz."
+    "The last shuffle changed nothing, as there was no other waltz."
   } else {
     "The last shuffle changed {pages}, as no waltz differed by just {wanted}."
   }
