@@ -1,5 +1,9 @@
+import ./sound/band { Band }
+import ./sound/synth { Synth }
 import ./views/stage { Stage }
 import ./views/waltz { Waltz }
+
+with Band = Synth {}
 
 view Page() {
   <main class="dark">

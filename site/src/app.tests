@@ -1,8 +1,8 @@
-import test_tabs { css, open_tab }
+import test_tabs { css, open_tab, wait }
 import ./book/samples { triangle }
-import ./visits { count_in, differences, open_with, waltz_in }
+import ./visits { Silence, count_in, differences, open_with, waltz_in }
 
-with test_tabs
+with test_tabs, Band = Silence {}
 
 test "a newcomer finds a waltz of sixteen bars, from an opening to an ending" {
   tab = open_tab("/")

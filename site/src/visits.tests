@@ -2,6 +2,8 @@
 import json
 import test_tabs { BrowserTab, css, open_blank_tab }
 import ./book/manuscript { Manuscript, all_positions }
+import ./music/bars { Bar }
+import ./sound/band { Band, Manner }
 
 pub fn open_with(manuscript: Manuscript) -> BrowserTab {
   tab = open_blank_tab()
@@ -20,3 +22,15 @@ pub fn differences(before: [Text], after: [Text]) -> List<Text> {
 
 // The button that bookmarks a bar, counting from 1.
 pub fn place(bar: Int) -> Text { css("#waltz li:nth-child({bar}) .place") }
+
+pub data Silence {}
+
+pub Silence is Band {
+  fn wake(self) {}
+  fn play(self, _bar: Bar, _manner: Manner) {}
+  fn chime(self, _pitch: Int) {}
+  fn rustle(self, _pages: Int) {}
+  fn hush(self) {}
+}
+
+pub fn bars_heard() -> List<Bar> { Band.play.calls.map(call => call.args.bar) }

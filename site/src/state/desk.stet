@@ -26,6 +26,7 @@ pub live unmarked = @manuscript.without_bookmarks()
 pub live unmarked_count = @unmarked.count_waltzes()
 
 pub fn shuffle() {
+  if @waltz.is_empty() { return }
   before = @open_book.positions()
   wanted = settings.chosen.nervousness
   @open_book.shuffle(wanted, new_seed())

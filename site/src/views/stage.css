@@ -10,3 +10,6 @@
 
 /* The count is never rounded or cut, so it shrinks to fit however long it gets. */
 #count { color: #fff3d6; font-size: min(2.6rem, 195cqi / var(--figures)); font-weight: 400; }
+
+.perform { width: 11rem; min-height: 3.1rem; border-radius: 2rem; box-shadow: 0 0 2rem #e9c27440; font-size: 1.3rem; }
+.tempo { gap: 0; width: 11rem; color: var(--mist); font-weight: 400; text-align: center; }

@@ -1,15 +1,17 @@
 // The top of the page, where the book is counted, shuffled and played.
 import icons { Icon }
 import ../state/desk
+import ../state/player
+import ../state/settings
 import ./dial { Dial }
 import ./wording { grouped }
 
 pub view Stage() {
   <div class="stage">
-    <div class="wing"><Tally/></div>
+    <div class="wing"><Tally/><Transport/></div>
     <div class="wing">
       <Dial/>
-      <button disabled={desk.waltz.is_empty()} on.click={desk.shuffle()}>
+      <button disabled={desk.waltz.is_empty()} on.click={player.shuffle_now()}>
         <Icon name={icons.shuffle}/>"Shuffle now"
       </button>
     </div>
@@ -31,4 +33,30 @@ view Tally() {
       <small>"and {grouped(desk.unmarked_count.decimal())} without"</small>
     }
   </p>
+}
+
+view Transport() {
+  <button
+    class="primary perform"
+    disabled={desk.waltz.is_empty() and not player.is_performing}
+    on.click={player.play_or_stop()}
+  >
+    if player.is_performing {
+      <Icon name={icons.square}/>"Stop"
+    } else {
+      <Icon name={icons.play}/>"Perform"
+    }
+  </button>
+  <label class="tempo">
+    <span>"{settings.chosen.tempo} beats a minute"</span>
+    <input
+      type="range"
+      aria-label="Tempo"
+      min={settings.slowest}
+      max={settings.fastest}
+      step="5"
+      value={settings.chosen.tempo}
+      on.input={settings.set_tempo(value)}
+    />
+  </label>
 }

@@ -10,7 +10,8 @@ ol {
 li { position: relative; margin: 0; }
 .position { color: var(--gold); font-weight: 700; }
 .chooser { display: flex; align-items: center; gap: 0.2rem; min-height: 1.5rem; padding: 0 0.3rem; color: var(--mist); }
-.place { position: relative; display: block; width: 100%; }
+.place { position: relative; display: block; width: 100%; border-radius: 3px 10px 10px 3px; transition: 0.25s; }
+[aria-current="true"] .place { scale: 1.05; rotate: -1.5deg; box-shadow: 0 0 0 3px var(--gold), 0 0 2rem 0.3rem #ffc75a99; }
 .heading button { margin-left: auto; }
 
 .ribbon {

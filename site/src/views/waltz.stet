@@ -4,6 +4,7 @@ import widgets/menus
 import ../book/manuscript { Page, Position, bars_in_waltz }
 import ../orders/reach { reach_of }
 import ../state/desk
+import ../state/player
 import ./leaf { Leaf }
 import ./wording { shuffle_report }
 
@@ -30,7 +31,10 @@ pub view Waltz() {
 }
 
 view Place(at: Position, page: Page) {
-  <li class.changed={desk.last_shuffle?.changed.has(at) else false}>
+  <li
+    aria-current={player.sounding == at}
+    class.changed={desk.last_shuffle?.changed.has(at) else false}
+  >
     <menus.Menu class="plain chooser" aria-label="Choose the page for bar {at + 1}">
       view label() {
         <span class="position">"{at + 1}"</span><Icon name={icons.chevron_down}/>

@@ -1,9 +1,10 @@
 import test_tabs { open_tab, role }
 import ../book/manuscript { Manuscript }
 import ../book/samples { triangle }
-import ../visits { count_in, differences, open_with, place, waltz_in }
+import ../sound/band { Band }
+import ../visits { Silence, count_in, differences, open_with, place, waltz_in }
 
-with test_tabs
+with test_tabs, Band = Silence {}
 
 test "bookmarked pages stay put through the wildest shuffles, and a reload" {
   tab = open_tab("/")

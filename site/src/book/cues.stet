@@ -1,0 +1,27 @@
+// What to play next. The book may be edited in the middle of a waltz, so this is asked at each bar.
+import ./book { Book }
+import ./manuscript { Page, bars_in_waltz }
+
+pub type Cue = play(Page) | finished | start_over
+
+// A performance goes on only while all that has been heard is how the book's waltz begins.
+pub fn next_cue(open_book: Book, heard: [Page]) -> Cue {
+  spec manuscript = open_book.manuscript
+  claim if result is :play(page) {
+    heard.size < 16
+      and (if heard.size == 0 { page.is_opening })
+      and (if heard.size == 15 { page.is_ending })
+      and (if heard.last() is some(last) { manuscript.rules.can_join(last.bar, page.bar) })
+      and (if manuscript.bookmarks[heard.size] is some(held) { page == manuscript.pages[held] })
+  }
+
+  claim (result is :finished) == (heard.size >= 16)
+
+  if heard.size >= bars_in_waltz { return :finished }
+  order = open_book.waltz else return :start_over
+  for at, page in heard {
+    if page != open_book.manuscript.pages[order[at]] { return :start_over }
+  }
+
+  :play(open_book.manuscript.pages[order[heard.size]])
+}

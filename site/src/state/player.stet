@@ -1,0 +1,88 @@
+// Performs one waltz after another, with a shuffle between them.
+import ../book/cues { next_cue }
+import ../book/manuscript { Page, bars_in_waltz }
+import ../sound/band { Band, Manner }
+import ./desk
+import ./settings
+
+pub type Phase = resting | playing(at: Int) | shuffling | startled
+
+const flutter_time = 1200ms
+
+pub var phase = Phase.resting
+
+pub live is_performing = @phase != :resting
+pub live sounding: Int? = if @phase is :playing(at) { at } else { none }
+
+pub fn play_or_stop() {
+  if @is_performing { return stop() }
+  if desk.waltz.is_empty() { return }
+  Band.wake()
+  perform()
+}
+
+pub fn stop() {
+  perform.stop()
+  Band.hush()
+  @phase = :resting
+}
+
+// If the book is playing, it breaks off and goes on with the new waltz.
+pub fn shuffle_now() {
+  if desk.waltz.is_empty() { return }
+  Band.wake()
+  Band.hush()
+  shuffle_aloud()
+  if @is_performing {
+    @phase = :shuffling
+    perform()
+  }
+}
+
+action perform() {
+  restart if running
+
+  loop {
+    if @is_performing { await sleep(flutter_time) }
+    if desk.waltz.is_empty() { break }
+    if await play_waltz() {
+      // The last chord dies away first, so that one waltz is never joined to the next.
+      await sleep(settings.bar_length)
+      @phase = :shuffling
+      shuffle_aloud()
+    } else {
+      @phase = :startled
+      Band.hush()
+    }
+  }
+
+  @phase = :resting
+}
+
+// Returns false if an edit cut the waltz short.
+fn play_waltz() -> Bool {
+  var heard = List<Page>(), due = Clock.monotonic()
+  loop {
+    cue = next_cue(desk.open_book, heard)
+    :play(page) = cue else return cue == :finished
+    @phase = :playing(heard.size)
+    heard.push(page)
+    Band.play(page.bar, Manner {
+      length: settings.bar_length,
+      tremble: settings.tremble,
+      is_last: heard.size == bars_in_waltz,
+    })
+
+    // Timing each bar from when the last was due keeps late timers from slowing the tempo. After a
+    // long stall, though, catching up would play several bars at once.
+    now = Clock.monotonic()
+    if now - due > 100ms { due = now }
+    due += settings.bar_length
+    await sleep(due - now)
+  }
+}
+
+fn shuffle_aloud() {
+  desk.shuffle()
+  Band.rustle(desk.last_shuffle?.changed.size else 0)
+}

@@ -1,0 +1,76 @@
+import test_tabs { BrowserTab, css, open_tab, wait }
+import ../book/samples { triangle }
+import ../book/starter { starter }
+import ../music/bars { Bar }
+import ../visits { Silence, bars_heard, differences, open_with, waltz_in }
+
+with test_tabs, Band = Silence {}
+
+// At this tempo a bar lasts a second.
+fn start_playing(tab: BrowserTab) {
+  tab.type("Tempo", "180")
+  tab.click("Perform")
+}
+
+fn bars_named(names: [Text]) -> List<Bar> {
+  pages = starter.pages + triangle().pages
+  names.filter_map(name => pages.first_where(page => page.name == name)?.bar)
+}
+
+fn lit_bars(tab: BrowserTab) -> List<Text> { tab.texts(css("[aria-current=true] .position")) }
+
+test "the book plays the waltz that it shows, shuffles, and plays the next" {
+  tab = open_tab("/")
+  first = waltz_in(tab)
+  start_playing(tab)
+  wait(2.5s)
+  expect lit_bars(tab) == ["3"]
+  wait(15s)
+  expect bars_heard() == bars_named(first)
+  expect Band.play.calls.find_where(call => call.args.manner.is_last) == 15
+  second = waltz_in(tab)
+  expect differences(first, second).size == 5
+  wait(16s)
+  expect bars_heard() == bars_named(first + second)
+}
+
+test "Stop silences the book, and Perform begins again from the opening" {
+  tab = open_tab("/")
+  start_playing(tab)
+  wait(1.5s)
+  tab.click("Stop")
+  wait(30s)
+  expect bars_heard().size == 2 and Band.hush.calls.size == 1 and lit_bars(tab).is_empty()
+  tab.click("Perform")
+  expect lit_bars(tab) == ["1"]
+}
+
+test "a shuffle in the middle of a waltz begins the new one, once" {
+  tab = open_tab("/")
+  start_playing(tab)
+  wait(2.5s)
+  tab.click("Shuffle now")
+  tab.click("Shuffle now")
+  wait(16.5s)
+  expect bars_heard()[3..] == bars_named(waltz_in(tab))
+}
+
+test "a change to bars that are still to come is played without a break" {
+  tab = open_with(triangle().with_bookmark(12, 1))
+  start_playing(tab)
+  wait(2.5s)
+  tab.click("Choose the page for bar 13")
+  tab.click("Dusk (Am)")
+  wait(13s)
+  expect bars_heard() == bars_named(waltz_in(tab))
+}
+
+test "a change to bars that have been heard starts the waltz over" {
+  tab = open_with(triangle().with_bookmark(2, 1))
+  start_playing(tab)
+  wait(2.5s)
+  tab.click("Choose the page for bar 3")
+  tab.click("Dusk (Am)")
+  wait(17s)
+  expect bars_heard()[3..] == bars_named(waltz_in(tab))
+}
