@@ -14,6 +14,13 @@
   --ribbon: #b8283c;
   --ink: #2d1f16;
   --faded-ink: #6b543e;
+  --background: var(--night);
+  --card: var(--panel);
+  --popover: var(--panel);
+  --secondary: #382b4a;
+  --muted: #2e2340;
+  --accent: #40315a;
+  --border: var(--edge);
   --parchment: radial-gradient(130% 120% at 40% 35%, #f8eed5 40%, #e2cd9f);
 }
 
@@ -28,6 +35,7 @@ main {
   max-width: 82rem;
   margin-inline: auto;
   padding: 1rem clamp(0.9rem, 3vw, 2rem) 4rem;
+  overflow-x: clip;
   background: none;
 }
 

@@ -18,6 +18,7 @@ pub var open_book = Book(@saved.value, @saved_order.value, 0, new_seed())
 
 // This is forgotten if the waltz changes in any other way.
 pub var last_shuffle: Shuffle? = none
+pub var shuffles = 0
 
 pub live manuscript = @open_book.manuscript
 pub live waltz = @open_book.pages_in_order()
@@ -32,6 +33,7 @@ pub fn shuffle() {
   @open_book.shuffle(wanted, new_seed())
   after = @open_book.positions()
   @last_shuffle = Shuffle { wanted, changed: all_positions.filter(at => after[at] != before[at]) }
+  @shuffles += 1
   @saved_order.set(after)
 }
 

@@ -38,7 +38,9 @@ pub view Dial() {
             d="M0 -50V{if mark % 4 == 0 { -61 } else { -57 }}"
             stroke="hsl({48 - 3 * mark} 85% 65%)"
           />
-          if mark % 4 == 0 { <text y="-67">"{mark}"</text> }
+          if mark % 4 == 0 {
+            <text y="-67" transform="rotate({-degrees(mark)} 0 -71)">"{mark}"</text>
+          }
         </g>
       }
       <g class="knob" style.rotate="{degrees(@nervousness)}deg">

@@ -13,3 +13,9 @@
 
 .perform { width: 11rem; min-height: 3.1rem; border-radius: 2rem; box-shadow: 0 0 2rem #e9c27440; font-size: 1.3rem; }
 .tempo { gap: 0; width: 11rem; color: var(--mist); font-weight: 400; text-align: center; }
+
+@media (max-width: 860px) {
+  .stage { grid-template-columns: repeat(2, minmax(0, 1fr)); gap: 1.5rem 0.5rem; }
+  .lectern { grid-area: 1 / 1 / 2 / 3; }
+  .perform, .tempo { width: min(11rem, 92cqi); }
+}

@@ -4,11 +4,13 @@ import ../state/desk
 import ../state/player
 import ../state/settings
 import ./dial { Dial }
+import ./spellbook { Spellbook }
 import ./wording { grouped }
 
 pub view Stage() {
   <div class="stage">
     <div class="wing"><Tally/><Transport/></div>
+    <div class="lectern"><Spellbook/></div>
     <div class="wing">
       <Dial/>
       <button disabled={desk.waltz.is_empty()} on.click={player.shuffle_now()}>

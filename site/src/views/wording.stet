@@ -1,4 +1,6 @@
 // Numbers put into words.
+import ../music/bars { Bar }
+import ../music/joins { leap_between }
 
 // Puts commas in a run of digits, which may be too long for an Int.
 pub fn grouped(digits: Str) -> Text {
@@ -28,4 +30,11 @@ pub fn shuffle_report(changed: Int, wanted: Int) -> Text {
   } else {
     "The last shuffle changed {pages}, as no waltz differed by just {wanted}."
   }
+}
+
+pub fn join_in_words(from: Bar, to: Bar) -> Text {
+  leap = leap_between(from, to)
+  size = leap.abs().with_noun("semitone", "semitones")
+  move = if leap == 0 { "on the same note" } else if leap > 0 { "up {size}" } else { "down {size}" }
+  "from {from.chord.symbol}, {move}"
 }
