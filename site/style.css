@@ -12,6 +12,7 @@
   --gold: #e9c274;
   --mist: #bfb2cf;
   --ribbon: #b8283c;
+  --complaint: #ffb3a7;
   --ink: #2d1f16;
   --faded-ink: #6b543e;
   --background: var(--night);
@@ -46,6 +47,18 @@ h2 { font-size: 1.35rem; }
 .masthead { display: flex; flex-wrap: wrap; justify-content: space-between; align-items: center; gap: 0.5rem; }
 .heading { display: flex; flex-wrap: wrap; align-items: baseline; gap: 0.1rem 1rem; margin-bottom: 0.4rem; }
 .heading p { margin: 0; color: var(--mist); }
+
+.workshop {
+  display: grid;
+  grid-template-columns: 20rem minmax(0, 1fr);
+  align-items: start;
+  gap: 2rem;
+  margin-top: 0.8rem;
+}
+
+@media (max-width: 860px) {
+  .workshop { grid-template-columns: minmax(0, 1fr); }
+}
 
 /* Each chord has its own ink, which is dark enough to read on parchment. */
 .chord-a_minor { --chord: #5b3fa0; }

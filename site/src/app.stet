@@ -1,5 +1,7 @@
 import ./sound/band { Band }
 import ./sound/synth { Synth }
+import ./views/rules { RulesPanel }
+import ./views/shelf { Shelf }
 import ./views/stage { Stage }
 import ./views/waltz { Waltz }
 
@@ -10,5 +12,6 @@ view Page() {
     <header class="masthead"><h1>"The Nervous Spellbook Waltz"</h1></header>
     <Stage/>
     <Waltz/>
+    <div class="workshop"><RulesPanel/><Shelf/></div>
   </main>
 }

@@ -1,8 +1,10 @@
 // The book that's on the desk, and every way to change it.
 import storage
 import ../book/book { Book }
+import ../book/lacks { lacks_of }
 import ../book/manuscript { Manuscript, Position, all_positions, bars_in_waltz }
 import ../book/starter { starter }
+import ../music/joins { Rules }
 import ./settings
 
 pub data Shuffle { wanted: Int, changed: List<Int> }
@@ -25,6 +27,7 @@ pub live waltz = @open_book.pages_in_order()
 pub live count = @manuscript.count_waltzes()
 pub live unmarked = @manuscript.without_bookmarks()
 pub live unmarked_count = @unmarked.count_waltzes()
+pub live lacks = lacks_of(@unmarked)
 
 pub fn shuffle() {
   if @waltz.is_empty() { return }
@@ -41,6 +44,8 @@ pub fn toggle_bookmark(at: Position) {
   page = if @manuscript.bookmarks[at] is none { @open_book.positions()[at] } else { none }
   revise(@manuscript.with_bookmark(at, page))
 }
+
+pub fn set_rules(rules: Rules) { revise(Manuscript { ..@manuscript, rules }) }
 
 pub fn revise(revision: Manuscript) { adopt(@open_book.revised(revision, new_seed())) }
 

@@ -1,0 +1,18 @@
+ul { display: grid; gap: 0.7rem; margin: 0.7rem 0 1.8rem; padding: 0; list-style: none; }
+li { margin: 0; }
+.usable { grid-template-columns: repeat(auto-fill, minmax(8.5rem, 1fr)); }
+.wallflowers { grid-template-columns: repeat(auto-fill, minmax(min(24rem, 100%), 1fr)); }
+
+.wallflowers li {
+  display: grid;
+  grid-template-columns: 8.5rem minmax(0, 1fr);
+  align-items: start;
+  gap: 0.9rem;
+  padding: 0.7rem;
+  border: 1px dashed var(--edge);
+  border-radius: 0.8rem;
+}
+
+.wallflowers :global(.leaf) { rotate: -2deg; filter: saturate(0.4) brightness(0.85); }
+.wallflowers p { margin: 0 0 0.4rem; color: var(--mist); line-height: 1.35; }
+.wallflowers b { display: block; color: var(--complaint); }
