@@ -1,5 +1,8 @@
+import widgets/dialog
 import ./sound/band { Band }
 import ./sound/synth { Synth }
+import ./state/drafting
+import ./views/editor { Editor }
 import ./views/rules { RulesPanel }
 import ./views/shelf { Shelf }
 import ./views/stage { Stage }
@@ -13,5 +16,7 @@ view Page() {
     <Stage/>
     <Waltz/>
     <div class="workshop"><RulesPanel/><Shelf/></div>
+    if drafting.current is some(draft) { <Editor draft={draft}/> }
+    <dialog.ConfirmDialog/>
   </main>
 }

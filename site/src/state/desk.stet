@@ -49,6 +49,8 @@ pub fn set_rules(rules: Rules) { revise(Manuscript { ..@manuscript, rules }) }
 
 pub fn revise(revision: Manuscript) { adopt(@open_book.revised(revision, new_seed())) }
 
+pub fn tear_out(page: Int) { adopt(@open_book.without_page(page, new_seed())) }
+
 fn adopt(take edited: Book) {
   if edited.waltz != @open_book.waltz { @last_shuffle = none }
   @open_book = edited

@@ -1,6 +1,6 @@
 ul { display: grid; gap: 0.7rem; margin: 0.7rem 0 1.8rem; padding: 0; list-style: none; }
 li { margin: 0; }
-.usable { grid-template-columns: repeat(auto-fill, minmax(8.5rem, 1fr)); }
+.usable { grid-template-columns: repeat(auto-fill, minmax(8.2rem, 1fr)); }
 .wallflowers { grid-template-columns: repeat(auto-fill, minmax(min(24rem, 100%), 1fr)); }
 
 .wallflowers li {
@@ -16,3 +16,21 @@ li { margin: 0; }
 .wallflowers :global(.leaf) { rotate: -2deg; filter: saturate(0.4) brightness(0.85); }
 .wallflowers p { margin: 0 0 0.4rem; color: var(--mist); line-height: 1.35; }
 .wallflowers b { display: block; color: var(--complaint); }
+
+.page { display: block; width: 100%; transition: translate 0.15s; }
+.page:hover { translate: 0 -3px; }
+
+.blank {
+  display: grid;
+  place-content: center;
+  justify-items: center;
+  gap: 0.3rem;
+  width: 100%;
+  height: 100%;
+  min-height: 6.2rem;
+  border: 1px dashed var(--gold);
+  border-radius: 3px 10px 10px 3px;
+  color: var(--gold);
+}
+
+.blank:hover { background: var(--muted); }

@@ -1,19 +1,39 @@
 // Every page in the book, with those that can never be used set apart.
+import icons { Icon }
 import ../book/lacks { Lack }
-import ../book/manuscript { Page }
+import ../book/manuscript { Page, most_pages }
 import ../state/desk
+import ../state/drafting
 import ./leaf { Leaf }
 
 pub view Shelf() {
   <section id="pages" aria-labelledby="pages-title" tabindex="-1">
-    <header class="heading"><h2 id="pages-title">"The pages"</h2></header>
+    <header class="heading">
+      <h2 id="pages-title">"The pages"</h2><p>"Each holds one bar. Press one to rewrite it."</p>
+    </header>
     <ul class="usable">
+      <li><NewPageButton/></li>
       for index, page in desk.manuscript.pages key index {
-        if desk.lacks[index].is_empty() { <li><Leaf page={page}/></li> }
+        if desk.lacks[index].is_empty() { <li><PageButton page={page}/></li> }
       }
     </ul>
     if desk.lacks.any(lacks => not lacks.is_empty()) { <Wallflowers/> }
   </section>
+}
+
+view PageButton(page: Page) {
+  <button class="plain page" aria-label="Rewrite {page.name}" on.click={drafting.open_page(page)}>
+    <Leaf page={page}/>
+  </button>
+}
+
+view NewPageButton() {
+  is_full = desk.manuscript.pages.size == most_pages
+
+  <button class="plain blank" disabled={is_full} on.click={drafting.open_blank_page()}>
+    <Icon name={icons.feather}/>
+    if is_full { "The book is full" } else { "Write a page" }
+  </button>
 }
 
 view Wallflowers() {
@@ -30,7 +50,7 @@ view Wallflowers() {
 
 view Wallflower(page: Page, lacks: [Lack]) {
   <li>
-    <Leaf page={page}/>
+    <PageButton page={page}/>
     <div>
       for at, lack in lacks key at {
         <p><b>"{lack.complaint()} "</b>{lack.remedy(desk.manuscript.rules, page.bar)}</p>

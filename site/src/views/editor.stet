@@ -1,0 +1,122 @@
+// The dialog in which a page is written, which shows what keeping it would do to the book.
+import icons { Icon }
+import widgets/dialog
+import ../book/lacks { Side, lacks_of, neighbors }
+import ../book/manuscript { Manuscript, Page }
+import ../music/bars { Bar }
+import ../music/chords { Chord }
+import ../sound/band { Band, Manner }
+import ../state/desk
+import ../state/drafting { Draft, rewrite }
+import ../state/settings
+import ./note_grid { NoteGrid }
+import ./staff { Staff }
+import ./wording { grouped }
+
+pub view Editor(draft: Draft) {
+  page = draft.page
+
+  <dialog.AlertDialog class="editor" aria-label="Write a page" on.close={drafting.abandon()}>
+    <form on.submit={drafting.keep()}>
+      <div class="paper chord-{page.bar.chord.name}">
+        <Staff bar={page.bar}/>
+        <NoteGrid bar={page.bar} on.write={rewrite(Page { ..page, bar: value })}/>
+      </div>
+      <div class="particulars"><Fields page={page}/><Outlook draft={draft}/></div>
+      <footer>
+        if not draft.is_new {
+          <button type="button" class="ghost tear" on.click={drafting.tear_out()}>
+            <Icon name={icons.scissors}/>"Tear out"
+          </button>
+        }
+        <button type="button" on.click={audition(page.bar)}>
+          <Icon name={icons.play}/>"Hear it"
+        </button>
+        <button type="button" on.click={drafting.abandon()}>"Cancel"</button>
+        <button class="primary">"Keep this page"</button>
+      </footer>
+    </form>
+  </dialog.AlertDialog>
+}
+
+view Fields(page: Page) {
+  fn choose(chord: Chord) {
+    bar = Bar { ..page.bar, chord }
+    rewrite(Page { ..page, bar })
+    audition(bar)
+  }
+
+  <label>
+    "Name"
+    <input maxlength="20" value={page.name} on.input={rewrite(Page { ..page, name: value })}/>
+  </label>
+  <fieldset>
+    <legend>"Chord"</legend>
+    <div class="chords">
+      for chord in Chord.all {
+        <button
+          type="button"
+          class="chord-{chord.name}"
+          aria-pressed={page.bar.chord == chord}
+          on.click={choose(chord)}
+        >
+          {chord.symbol}
+        </button>
+      }
+    </div>
+  </fieldset>
+  <div class="row">
+    <label>
+      <input
+        type="checkbox"
+        checked={page.is_opening}
+        on.change={rewrite(Page { ..page, is_opening: checked })}
+      />
+      "Opening"
+    </label>
+    <label>
+      <input
+        type="checkbox"
+        checked={page.is_ending}
+        on.change={rewrite(Page { ..page, is_ending: checked })}
+      />
+      "Ending"
+    </label>
+  </div>
+}
+
+view Outlook(draft: Draft) {
+  <div class="outlook">
+    match draft.kept_in(desk.manuscript) {
+      :kept(revision) => <Consequences revision={revision} index={draft.index_in(desk.manuscript)}/>
+      :refused(reason) => <p class="complaint" role="alert">{reason}</p>
+    }
+  </div>
+}
+
+view Consequences(revision: Manuscript, index: Int) {
+  bar = revision.pages[index].bar
+
+  for side in Side.all {
+    names = neighbors(revision, index, side)
+    <p>
+      <b>"May come {side.name} it: "</b>
+      if names.is_empty() { "no other page" } else { {names.join(", ")} }
+    </p>
+  }
+  for at, lack in lacks_of(revision)[index] key at {
+    <p class="complaint">"{lack.complaint()} {lack.remedy(revision.rules, bar)}"</p>
+  }
+  for other, twin in revision.pages key other {
+    if other != index and twin.bar == bar {
+      <p>"It sounds just like {twin.name}, but is counted as a different page."</p>
+    }
+  }
+  <p><b>"Waltzes if you keep it: "</b>{grouped(revision.count_waltzes().decimal())}</p>
+}
+
+fn audition(bar: Bar) {
+  Band.wake()
+  Band.hush()
+  Band.play(bar, Manner { length: settings.bar_length })
+}

@@ -1,0 +1,99 @@
+import test_tabs { css, open_tab, role, wait }
+import ../book/manuscript { most_pages }
+import ../book/samples { plain, triangle }
+import ../music/bars { written }
+import ../visits { Silence, bars_heard, count_in, open_with, waltz_in }
+
+with test_tabs, Band = Silence {}
+
+test "a new page shows its neighbors and the count that it would bring, and is then kept" {
+  tab = open_with(triangle())
+  tab.click("Write a page")
+  tab.click("E5 on beat 3")
+  expect tab.texts(css(".outlook p"))[..2]
+    == ["May come before it: Dawn, Noon, Dusk", "May come after it: Dusk"]
+
+  // Four pages that all join make (3^15 + 1) / 4 waltzes.
+  tab.click("B4 on beat 3")
+  expect tab.is_visible("Waltzes if you keep it: 3,587,227")
+  expect Band.chime.calls.map(call => call.args.pitch) == [76, 71]
+  tab.click("Keep this page")
+  tab.reload()
+  expect count_in(tab) == "3,587,227"
+  expect tab.texts(css("#pages .name")) == ["Dawn", "Noon", "Dusk", "Bramble"]
+}
+
+test "a page's chord and tags can be changed, and it can be heard by itself" {
+  tab = open_with(triangle())
+  tab.click("Perform")
+  tab.click("Rewrite Noon")
+  tab.click("E7")
+  tab.click("Hear it")
+  wait(5s)
+  expect bars_heard()[1..] == [written(:e_seventh, "B....."), written(:e_seventh, "B.....")]
+  tab.click(each("Opening", "Ending"))
+  tab.click("Keep this page")
+  expect count_in(tab) == "21,846"
+}
+
+test "a melody can be written with the keys, but its last note can't be rubbed out" {
+  tab = open_with(triangle())
+  tab.click("Rewrite Dawn")
+  tab.click("A4 on beat 1")
+  expect tab.is_visible("A bar needs a note. Write another first.")
+  for key in ["left", "right", "up", "up", "enter"] { tab.press(key) }
+  expect tab.attribute(css("dialog .staff"), "aria-label") == "A4 C5"
+}
+
+test "a page needs a name of its own" {
+  (name, reason) = each((" ", "Give the page a name."), ("Dusk ", "Another page has that name."))
+  tab = open_with(triangle())
+  tab.click("Rewrite Noon")
+  tab.type("Name", name)
+  tab.click("Keep this page")
+  expect tab.texts(role(:alert)) == [reason]
+}
+
+test "leaving a changed page asks first, and changes nothing" {
+  tab = open_with(triangle())
+  tab.click("Rewrite Noon")
+  tab.click("Opening")
+  tab.press("escape")
+  tab.click("Keep writing")
+  expect tab.is_checked("Opening")
+  tab.click("Cancel")
+  tab.click("Discard")
+  expect tab.count(css(".editor")) == 0 and count_in(tab) == "10,923"
+}
+
+test "tearing out a page mends the waltz" {
+  tab = open_with(triangle().with_bookmark(4, 1).with_bookmark(15, 2))
+  tab.click("Rewrite Noon")
+  tab.click("Tear out")
+  expect count_in(tab) == "1" and not waltz_in(tab).has("Noon")
+  expect tab.is_visible("waltz with your 1 bookmark")
+}
+
+test "a draft is kept in the right place after another tab tears out a page" {
+  (torn, left) = each(("Dawn", "Midday Dusk"), ("Noon", "Dawn Dusk Midday"))
+  (first, second) = (open_with(triangle()), open_tab("/"))
+  first.click("Rewrite Noon")
+  first.type("Name", "Midday")
+  second.click("Rewrite {torn}")
+  second.click("Tear out")
+  first.click("Keep this page")
+  expect first.texts(css("#pages .name")).join(" ") == left
+}
+
+test "a full book is counted exactly, and takes no more pages" {
+  var manuscript = triangle()
+  for index in 3..most_pages {
+    manuscript = manuscript.with_page(index, plain("{index}", "A....."))
+  }
+
+  tab = open_with(manuscript)
+
+  // This is (63^15 + 1) / 64.
+  expect count_in(tab) == "15,273,137,718,299,148,044,228,047"
+  expect tab.is_disabled("The book is full")
+}
