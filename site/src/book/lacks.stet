@@ -111,6 +111,14 @@ pub fn fits_beside(rules: Rules, bar: Bar, neighbor: Bar, side: Side) -> Bool {
   if side == :before { rules.can_join(neighbor, bar) } else { rules.can_join(bar, neighbor) }
 }
 
+// The sides on which a new page might help.
+pub fn Lack.sides(self) -> List<Side> {
+  match self {
+    :neighbor(side) | :way_through(side) => [side]
+    :detour => [:before, :after]
+  }
+}
+
 pub fn Lack.complaint(self) -> Str {
   match self {
     :neighbor(:before) => "No page can come before it."

@@ -63,4 +63,4 @@ fn follow_other_tab() {
   @last_shuffle = none
 }
 
-fn new_seed() -> Int { Random.below(1 << 31) }
+pub fn new_seed() -> Int { Random.below(1 << 31) }

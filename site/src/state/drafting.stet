@@ -1,6 +1,8 @@
 // The page that's being written. The book doesn't change until it's kept.
 import unicode
 import widgets/dialog
+import ../book/conjuring { conjure_neighbor }
+import ../book/lacks { Side }
 import ../book/manuscript { Manuscript, Page, most_pages }
 import ../book/names { spare_name }
 import ../music/bars { written }
@@ -20,6 +22,10 @@ pub fn open_page(page: Page, is_new: Bool = false) {
 pub fn open_blank_page() {
   name = spare_name(desk.manuscript.pages)
   open_page(Page { name, bar: written(:a_minor, "A.....") }, is_new: true)
+}
+
+pub fn open_neighbor(page: Int, side: Side) {
+  open_page(conjure_neighbor(desk.manuscript, page, side, desk.new_seed()), is_new: true)
 }
 
 pub fn rewrite(take page: Page) {

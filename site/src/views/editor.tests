@@ -97,3 +97,10 @@ test "a full book is counted exactly, and takes no more pages" {
   expect count_in(tab) == "15,273,137,718,299,148,044,228,047"
   expect tab.is_disabled("The book is full")
 }
+
+test "keeping a conjured neighbor brings a wallflower into the book" {
+  tab = open_tab("/")
+  tab.click("Conjure one after Banshee")
+  tab.click("Keep this page")
+  expect tab.texts(css(".wallflowers .name")) == ["Mole"]
+}

@@ -6,6 +6,8 @@ import ../state/desk
 import ../state/drafting
 import ./leaf { Leaf }
 
+live is_full = desk.manuscript.pages.size == most_pages
+
 pub view Shelf() {
   <section id="pages" aria-labelledby="pages-title" tabindex="-1">
     <header class="heading">
@@ -28,11 +30,9 @@ view PageButton(page: Page) {
 }
 
 view NewPageButton() {
-  is_full = desk.manuscript.pages.size == most_pages
-
-  <button class="plain blank" disabled={is_full} on.click={drafting.open_blank_page()}>
+  <button class="plain blank" disabled={@is_full} on.click={drafting.open_blank_page()}>
     <Icon name={icons.feather}/>
-    if is_full { "The book is full" } else { "Write a page" }
+    if @is_full { "The book is full" } else { "Write a page" }
   </button>
 }
 
@@ -43,17 +43,24 @@ view Wallflowers() {
   </header>
   <ul class="wallflowers">
     for index, page in desk.manuscript.pages key index {
-      if not desk.lacks[index].is_empty() { <Wallflower page={page} lacks={desk.lacks[index]}/> }
+      if not desk.lacks[index].is_empty() {
+        <Wallflower index={index} page={page} lacks={desk.lacks[index]}/>
+      }
     }
   </ul>
 }
 
-view Wallflower(page: Page, lacks: [Lack]) {
+view Wallflower(index: Int, page: Page, lacks: [Lack]) {
   <li>
     <PageButton page={page}/>
     <div>
       for at, lack in lacks key at {
         <p><b>"{lack.complaint()} "</b>{lack.remedy(desk.manuscript.rules, page.bar)}</p>
+        for side in lack.sides() {
+          <button class="small" disabled={@is_full} on.click={drafting.open_neighbor(index, side)}>
+            <Icon name={icons.wand_sparkles}/>"Conjure one {side.name} {page.name}"
+          </button>
+        }
       }
     </div>
   </li>

@@ -1,0 +1,84 @@
+// Drafts the neighbor that an unusable page lacks. It always joins that page, and if it can, it
+// also joins the rest of the book.
+import random
+import ../music/bars { Bar, Step, pitch, top_step }
+import ../music/chords { Chord }
+import ../orders/reach { Reach, reach_of }
+import ./lacks { Side, fits_beside, fitting_edges, leads_out }
+import ./manuscript { Manuscript, Page, all_positions }
+import ./names { spare_name }
+
+const all_steps = List<Step>.filled_by(top_step + 1, step => step)
+
+pub fn conjure_neighbor(manuscript: Manuscript, page: Int, side: Side, seed: Int) -> Page {
+  links = links_for(manuscript, page, side)
+  var rng = random.new(seed)
+  scored = candidates(manuscript, page, side).map(bar => {
+    (bar, 100 * worth(manuscript, links, bar, side) + grace(bar) + rng.below(4))
+  })
+
+  (bar, _) = scored.max_by(((_, score)) => score) else panic("some neighbor fits any bar")
+
+  // With nothing to lead on to, the new page has to be the opening or the ending itself.
+  is_outermost = worth(manuscript, links, bar, side) == 0
+  Page {
+    name: spare_name(manuscript.pages),
+    bar,
+    is_opening: is_outermost and side == :before,
+    is_ending: is_outermost and side == :after,
+  }
+}
+
+// A bar that the new page might join at its far edge, and what that would be worth.
+data Link { bar: Bar, worth: Int }
+
+fn links_for(manuscript: Manuscript, page: Int, side: Side) -> List<Link> {
+  reach = reach_of(manuscript.without_bookmarks().puzzle())
+  var links = List<Link>()
+  for index, other in manuscript.pages {
+    if not leads_out(reach, index, side) { continue }
+    (first, third) = if side == :before { (Int(index), page) } else { (page, Int(index)) }
+    links.push(Link {
+      bar: other.bar,
+      worth: if is_one_bar_short(reach, first, third) { 2 } else { 1 },
+    })
+  }
+
+  links
+}
+
+// Whether a bar between these two pages would complete a waltz.
+fn is_one_bar_short(reach: Reach, first: Int, third: Int) -> Bool {
+  all_positions[2..].any(at => reach.from_start[at - 2][first] and reach.to_end[at][third])
+}
+
+fn worth(manuscript: Manuscript, links: [Link], bar: Bar, side: Side) -> Int {
+  joined = links.filter(link => fits_beside(manuscript.rules, bar, link.bar, side))
+  joined.map(link => link.worth).max() else 0
+}
+
+fn candidates(manuscript: Manuscript, page: Int, side: Side) -> List<Bar> {
+  fitting_edges(manuscript.rules, manuscript.pages[page].bar, side).flat_map(near => {
+    all_steps.map(far => {
+      if side == :before {
+        arch(near.chord, far, near.step)
+      } else {
+        arch(near.chord, near.step, far)
+      }
+    })
+  })
+}
+
+// Three beats that go from one note to another, by way of a note of the chord.
+fn arch(chord: Chord, first: Step, last: Step) -> Bar {
+  middle = all_steps
+    .filter(step => step != first and step != last and chord.has_pitch(pitch(chord, step)))
+    .min_by(step => (2 * step - first - last).abs())
+  Bar { chord, melody: [first, none, middle, none, last, none] }
+}
+
+// A bar sings better if its edges belong to its chord, and aren't far apart.
+fn grace(bar: Bar) -> Int {
+  in_chord = [bar.first_pitch(), bar.last_pitch()].count(edge => bar.chord.has_pitch(edge))
+  20 * in_chord - (bar.first_step() - bar.last_step()).abs()
+}

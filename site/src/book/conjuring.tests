@@ -1,0 +1,26 @@
+import ../music/joins { Rules }
+import ./lacks { lacks_of }
+import ./samples { triangle }
+import ./starter { starter }
+
+fn is_rescued(manuscript: Manuscript, page: Int, side: Side, seed: Int) -> Bool {
+  neighbor = conjure_neighbor(manuscript, page, side, seed)
+  lacks_of(manuscript.with_page(manuscript.pages.size, neighbor))[page].is_empty()
+}
+
+test "one conjured page brings each of the starter's wallflowers into a waltz" {
+  seed = each(0..4)
+  expect is_rescued(starter, 20, :after, seed) and is_rescued(starter, 21, :before, seed)
+}
+
+test "a conjured page can be a detour, an opening or an ending" {
+  expect is_rescued(Manuscript { ..triangle(), rules: Rules { leap: 2 } }, 0, :after, 1)
+  expect is_rescued(triangle().without_page(0), 0, :before, 1)
+  expect is_rescued(triangle().without_page(2), 0, :after, 1)
+}
+
+test "a conjured page always joins the one that lacked it" (rules: Rules, page: Page, side: Side) {
+  neighbor = conjure_neighbor(Manuscript { pages: [page], rules }, 0, side, 1)
+  (from, to) = if side == :before { (neighbor, page) } else { (page, neighbor) }
+  expect rules.can_join(from.bar, to.bar)
+}
