@@ -6,13 +6,14 @@ import ./views/editor { Editor }
 import ./views/rules { RulesPanel }
 import ./views/shelf { Shelf }
 import ./views/stage { Stage }
+import ./views/toolbar { Toolbar, hear_key }
 import ./views/waltz { Waltz }
 
 with Band = Synth {}
 
 view Page() {
-  <main class="dark">
-    <header class="masthead"><h1>"The Nervous Spellbook Waltz"</h1></header>
+  <main class="dark" on.keydown={hear_key(event)}>
+    <header class="masthead"><h1>"The Nervous Spellbook Waltz"</h1><Toolbar/></header>
     <Stage/>
     <Waltz/>
     <div class="workshop"><RulesPanel/><Shelf/></div>

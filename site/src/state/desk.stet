@@ -1,10 +1,12 @@
 // The book that's on the desk, and every way to change it.
 import storage
+import extra/undo
+import widgets/dialog
 import ../book/book { Book }
 import ../book/lacks { lacks_of }
 import ../book/manuscript { Manuscript, Position, all_positions, bars_in_waltz }
 import ../book/starter { starter }
-import ../music/joins { Rules }
+import ../music/joins { Leap, Rules }
 import ./settings
 
 pub data Shuffle { wanted: Int, changed: List<Int> }
@@ -21,6 +23,9 @@ pub var open_book = Book(@saved.value, @saved_order.value, 0, new_seed())
 // This is forgotten if the waltz changes in any other way.
 pub var last_shuffle: Shuffle? = none
 pub var shuffles = 0
+
+pub var history = undo.History<Book>.new(max_steps: 200)
+var is_sliding = false
 
 pub live manuscript = @open_book.manuscript
 pub live waltz = @open_book.pages_in_order()
@@ -45,22 +50,60 @@ pub fn toggle_bookmark(at: Position) {
   revise(@manuscript.with_bookmark(at, page))
 }
 
+// Moves of the leap's slider, one after another, are undone together.
+pub fn set_leap(leap: Leap) {
+  if not @is_sliding { @history.record(@open_book) }
+  revision = Manuscript { ..@manuscript, rules: Rules { ..@manuscript.rules, leap } }
+  adopt(@open_book.revised(revision, new_seed()))
+  @is_sliding = true
+}
+
 pub fn set_rules(rules: Rules) { revise(Manuscript { ..@manuscript, rules }) }
+pub fn revise(revision: Manuscript) { make_edit(@open_book.revised(revision, new_seed())) }
+pub fn tear_out(page: Int) { make_edit(@open_book.without_page(page, new_seed())) }
 
-pub fn revise(revision: Manuscript) { adopt(@open_book.revised(revision, new_seed())) }
+// Puts another book on the desk, but asks first if this one has any of the composer's own pages.
+pub fn offer(other: Book, question: Str) {
+  is_written_in = @manuscript.pages.any(
+    page => not starter.pages.has(page) and not other.manuscript.pages.has(page)
+  )
+  detail = "This replaces your pages. Undo brings them back, but only until you leave or reload."
+  if not is_written_in
+      or await dialog.confirm(question, detail: detail, accept: "Replace my book") {
+    make_edit(other)
+  }
+}
 
-pub fn tear_out(page: Int) { adopt(@open_book.without_page(page, new_seed())) }
+pub fn undo_edit() {
+  var restored = @open_book
+  if @history.undo(edit restored) { adopt(restored) }
+}
+
+pub fn redo_edit() {
+  var restored = @open_book
+  if @history.redo(edit restored) { adopt(restored) }
+}
+
+fn make_edit(take edited: Book) {
+  if edited == @open_book { return }
+  @history.record(@open_book)
+  adopt(edited)
+}
 
 fn adopt(take edited: Book) {
   if edited.waltz != @open_book.waltz { @last_shuffle = none }
   @open_book = edited
+  @is_sliding = false
   @saved.set(@manuscript)
   @saved_order.set(@open_book.positions())
 }
 
+// The history goes, or Undo would erase the other tab's work.
 fn follow_other_tab() {
   @open_book = @open_book.revised(@saved.value, new_seed())
   @last_shuffle = none
+  @history.clear()
+  @is_sliding = false
 }
 
 pub fn new_seed() -> Int { Random.below(1 << 31) }

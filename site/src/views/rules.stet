@@ -18,7 +18,7 @@ pub view RulesPanel() {
         min="0"
         max={widest_leap}
         value={@rules.leap}
-        on.input={desk.set_rules(Rules { ..@rules, leap: value })}
+        on.input={desk.set_leap(value)}
       />
       <small>"From one bar's last note to the next bar's first."</small>
     </label>

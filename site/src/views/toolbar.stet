@@ -1,0 +1,56 @@
+// Undo, the book's menu, and the keyboard's shortcuts.
+import icons { Icon }
+import widgets/menus
+import widgets/shortcuts { Command }
+import ../book/book { Book }
+import ../book/manuscript { Manuscript }
+import ../book/starter { starter }
+import ../state/desk
+import ../state/player
+
+type Shortcut = perform | shuffle | undo | redo
+
+const commands = [
+  Command { id: Shortcut.perform, label: "Perform or stop", keys: "p" },
+  Command { id: Shortcut.shuffle, label: "Shuffle", keys: "s" },
+  Command { id: Shortcut.undo, label: "Undo an edit", keys: "mod+z" },
+  Command { id: Shortcut.redo, label: "Redo an edit", keys: "mod+shift+z" },
+]
+
+var listener = shortcuts.Listener()
+
+pub fn hear_key(event: KeyEvent) {
+  shortcut = @listener.press(event, commands) else return
+  match shortcut {
+    :perform => if not event.repeat { player.play_or_stop() }
+    :shuffle => player.shuffle_now()
+    :undo => desk.undo_edit()
+    :redo => desk.redo_edit()
+  }
+}
+
+pub view Toolbar() {
+  <div class="row">
+    <button class="ghost" disabled={not desk.history.can_undo()} on.click={desk.undo_edit()}>
+      <Icon name={icons.undo_2}/>"Undo"
+    </button>
+    <button class="ghost" disabled={not desk.history.can_redo()} on.click={desk.redo_edit()}>
+      <Icon name={icons.redo_2}/>"Redo"
+    </button>
+    <menus.Popover class="ghost wide-only" popup_label="Keys">
+      view label() { <Icon name={icons.keyboard}/>"Keys" }
+      <shortcuts.Sheet commands={commands}/>
+    </menus.Popover>
+    <menus.Menu class="ghost">
+      view label() { <Icon name={icons.book_open}/>"Book" }
+      <menus.MenuItem on.click={start_from(Manuscript {})}>"Start a blank book"</menus.MenuItem>
+      <menus.MenuItem on.click={start_from(starter)}>"Bring back the first book"</menus.MenuItem>
+    </menus.Menu>
+  </div>
+}
+
+action start_from(manuscript: Manuscript) {
+  skip if running
+
+  await desk.offer(Book.fresh(manuscript, desk.new_seed()), "Start again?")
+}

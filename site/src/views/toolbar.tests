@@ -1,0 +1,62 @@
+import test_tabs { open_tab }
+import ../book/samples { triangle }
+import ../sound/band { Band }
+import ../visits { Silence, count_in, open_with, place, waltz_in }
+
+with test_tabs, Band = Silence {}
+
+test "Undo brings back a torn page with its bookmark and its waltz, and Redo tears it again" {
+  tab = open_with(triangle().with_bookmark(1, 1))
+  before = waltz_in(tab)
+  tab.click("Rewrite Noon")
+  tab.click("Tear out")
+  tab.click("Undo")
+  expect count_in(tab) == "5,461" and waltz_in(tab) == before
+  tab.click("Redo")
+  tab.reload()
+  expect count_in(tab) == "1"
+}
+
+test "a run of slider moves is one step to undo" {
+  tab = open_tab("/")
+  for leap in ["5", "6", "7"] { tab.type("Widest leap", leap) }
+  tab.click(place(1))
+  tab.type("Widest leap", "8")
+  tab.press("ctrl+z")
+  expect tab.value("Widest leap") == "7"
+  tab.click("Undo")
+  tab.click("Undo")
+  expect tab.value("Widest leap") == "4" and tab.is_disabled("Undo")
+}
+
+test "Undo can't erase another tab's work" {
+  (first, second) = (open_with(triangle()), open_tab("/"))
+  first.click("Wild")
+  expect first.is_enabled("Undo")
+  second.click(place(2))
+  expect first.is_disabled("Undo")
+}
+
+test "starting again asks before it replaces the composer's own pages" {
+  tab = open_with(triangle())
+  for (answer, count) in [("Cancel", "10,923"), ("Replace my book", "0")] {
+    tab.click("Book")
+    tab.click("Start a blank book")
+    tab.click(answer)
+    expect count_in(tab) == count
+  }
+
+  tab.click("Book")
+  tab.click("Bring back the first book")
+  expect count_in(tab) == "14,619,984,946,324"
+}
+
+test "keys perform and shuffle, but not while a page is being written" {
+  tab = open_with(triangle())
+  tab.press("s")
+  tab.press("p")
+  expect tab.is_visible("Stop")
+  tab.click("Rewrite Noon")
+  tab.press("s")
+  expect Band.rustle.calls.size == 1
+}
