@@ -1,4 +1,5 @@
 import widgets/dialog
+import widgets/toasts
 import ./sound/band { Band }
 import ./sound/synth { Synth }
 import ./state/drafting
@@ -19,5 +20,6 @@ view Page() {
     <div class="workshop"><RulesPanel/><Shelf/></div>
     if drafting.current is some(draft) { <Editor draft={draft}/> }
     <dialog.ConfirmDialog/>
+    <toasts.ToastList/>
   </main>
 }

@@ -7,6 +7,7 @@ import ../book/manuscript { Manuscript }
 import ../book/starter { starter }
 import ../state/desk
 import ../state/player
+import ../state/sharing
 
 type Shortcut = perform | shuffle | undo | redo
 
@@ -43,6 +44,7 @@ pub view Toolbar() {
     </menus.Popover>
     <menus.Menu class="ghost">
       view label() { <Icon name={icons.book_open}/>"Book" }
+      <menus.MenuItem on.click={sharing.copy_link()}>"Copy a link to this book"</menus.MenuItem>
       <menus.MenuItem on.click={start_from(Manuscript {})}>"Start a blank book"</menus.MenuItem>
       <menus.MenuItem on.click={start_from(starter)}>"Bring back the first book"</menus.MenuItem>
     </menus.Menu>

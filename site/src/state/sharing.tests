@@ -1,0 +1,41 @@
+import test_tabs { BrowserTab, open_tab, wait }
+import ../book/samples { triangle }
+import ../visits { count_in, open_with, waltz_in }
+
+with test_tabs
+
+fn link_from(tab: BrowserTab) -> Text {
+  tab.click("Book")
+  tab.click("Copy a link to this book")
+  link = tab.copied() else panic("nothing was copied")
+  "/#{link.cut('#').1 else ""}"
+}
+
+test "a link opens the same book at the same waltz, and only once" {
+  mine = open_with(triangle().with_bookmark(1, 1))
+  theirs = open_tab(link_from(mine), browser: "friend")
+  wait(1s)
+  expect count_in(theirs) == "5,461" and waltz_in(theirs) == waltz_in(mine)
+  theirs.click("Lift all bookmarks")
+  theirs.reload()
+  wait(1s)
+  expect count_in(theirs) == "10,923"
+}
+
+test "a link doesn't replace a composer's pages unless they agree" {
+  link = link_from(open_tab("/", browser: "friend"))
+  tab = open_with(triangle())
+  tab.visit(link)
+  wait(1s)
+  (answer, count) = each(("Cancel", "10,923"), ("Replace my book", "14,619,984,946,324"))
+  tab.click(answer)
+  expect count_in(tab) == count
+}
+
+test "a link that was cut short changes nothing" {
+  tab = open_with(triangle())
+  tab.visit(link_from(tab)[..200])
+  wait(1s)
+  expect tab.is_visible("That link is damaged, so your book is as it was.")
+  expect count_in(tab) == "10,923"
+}
