@@ -3,7 +3,9 @@ import browser
 import router
 import widgets/toasts
 import ../book/links { pack, unpack }
+import ../music/midi { midi_file }
 import ./desk
+import ./settings
 
 pub action copy_link() {
   skip if running
@@ -14,6 +16,11 @@ pub action copy_link() {
   } else {
     toasts.show("This browser wouldn't copy the link.", kind: :error)
   }
+}
+
+pub fn download_waltz() {
+  bytes = midi_file(desk.waltz.map(page => page.bar), settings.chosen.tempo)
+  Files.download(File([Uint8Array(bytes)], "spellbook-waltz.mid", type: "audio/midi"))
 }
 
 task watch_for_link {

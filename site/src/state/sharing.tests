@@ -1,5 +1,6 @@
 import test_tabs { BrowserTab, open_tab, wait }
 import ../book/samples { triangle }
+import ../music/bars { written }
 import ../visits { count_in, open_with, waltz_in }
 
 with test_tabs
@@ -38,4 +39,13 @@ test "a link that was cut short changes nothing" {
   wait(1s)
   expect tab.is_visible("That link is damaged, so your book is as it was.")
   expect count_in(tab) == "10,923"
+}
+
+test "the MIDI file has this waltz, at the chosen tempo" {
+  tab = open_with(triangle().without_page(1))
+  tab.type("Tempo", "100")
+  tab.click("Book")
+  tab.click("Save this waltz as MIDI")
+  waltz = List.filled_by(16, at => written(:a_minor, if at % 2 == 0 { "A....." } else { "c....." }))
+  expect tab.downloads().map(file => file.body) == [midi_file(waltz, 100)]
 }

@@ -45,6 +45,9 @@ pub view Toolbar() {
     <menus.Menu class="ghost">
       view label() { <Icon name={icons.book_open}/>"Book" }
       <menus.MenuItem on.click={sharing.copy_link()}>"Copy a link to this book"</menus.MenuItem>
+      <menus.MenuItem disabled={desk.waltz.is_empty()} on.click={sharing.download_waltz()}>
+        "Save this waltz as MIDI"
+      </menus.MenuItem>
       <menus.MenuItem on.click={start_from(Manuscript {})}>"Start a blank book"</menus.MenuItem>
       <menus.MenuItem on.click={start_from(starter)}>"Bring back the first book"</menus.MenuItem>
     </menus.Menu>
