@@ -67,3 +67,11 @@ test "two tabs share their rules, and neither undoes the other's" {
   wait(25s)
   expect count_in(first) == "30,852,628,471" and count_in(second) == count_in(first)
 }
+
+test "pointing at a page leaves only those lit that may follow it" {
+  tab = open_tab("/")
+  tab.hover("Rewrite Nettle")
+  expect tab.texts(css(".page:not(.faded) .name")) == ["Cobweb", "Owl", "Toad", "Nettle"]
+  tab.hover("Perform")
+  expect tab.count(css(".faded")) == 0
+}

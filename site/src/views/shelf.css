@@ -18,7 +18,8 @@ li { margin: 0; }
 .wallflowers .small { max-width: 100%; margin-bottom: 0.4rem; white-space: normal; }
 .wallflowers b { display: block; color: var(--complaint); }
 
-.page { display: block; width: 100%; transition: translate 0.15s; }
+.page { display: block; width: 100%; transition: translate 0.15s, opacity 0.3s 0.15s; }
+.faded { opacity: 0.3; }
 .page:hover { translate: 0 -3px; }
 
 .blank {

@@ -6,25 +6,44 @@ import ../state/desk
 import ../state/drafting
 import ./leaf { Leaf }
 
+var pointed_at: Page? = none
+
+live pointed_index = desk.manuscript.pages.find_where(page => @pointed_at == page)
 live is_full = desk.manuscript.pages.size == most_pages
 
 pub view Shelf() {
   <section id="pages" aria-labelledby="pages-title" tabindex="-1">
     <header class="heading">
-      <h2 id="pages-title">"The pages"</h2><p>"Each holds one bar. Press one to rewrite it."</p>
+      <h2 id="pages-title">"The pages"</h2>
+      <p>
+        "Press one to rewrite its bar. "
+        <span class="wide-only">"Point at one to see which may follow it."</span>
+      </p>
     </header>
     <ul class="usable">
       <li><NewPageButton/></li>
       for index, page in desk.manuscript.pages key index {
-        if desk.lacks[index].is_empty() { <li><PageButton page={page}/></li> }
+        if desk.lacks[index].is_empty() { <li><PageButton index={index} page={page}/></li> }
       }
     </ul>
     if desk.lacks.any(lacks => not lacks.is_empty()) { <Wallflowers/> }
   </section>
 }
 
-view PageButton(page: Page) {
-  <button class="plain page" aria-label="Rewrite {page.name}" on.click={drafting.open_page(page)}>
+view PageButton(index: Int, page: Page) {
+  <button
+    class="plain page"
+    class.faded={
+      @pointed_index is some(from) and from != index and not desk.manuscript.can_follow(from, index)
+    }
+    aria-label="Rewrite {page.name}"
+    on.pointerenter={if not event.touch { @pointed_at = page }}
+    on.pointerleave={@pointed_at = none}
+    on.click={
+      @pointed_at = none
+      drafting.open_page(page)
+    }
+  >
     <Leaf page={page}/>
   </button>
 }
@@ -52,7 +71,7 @@ view Wallflowers() {
 
 view Wallflower(index: Int, page: Page, lacks: [Lack]) {
   <li>
-    <PageButton page={page}/>
+    <PageButton index={index} page={page}/>
     <div>
       for at, lack in lacks key at {
         <p><b>"{lack.complaint()} "</b>{lack.remedy(desk.manuscript.rules, page.bar)}</p>
