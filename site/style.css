@@ -18,9 +18,9 @@
   --background: var(--night);
   --card: var(--panel);
   --popover: var(--panel);
-  --secondary: #382b4a;
-  --muted: #2e2340;
-  --accent: #40315a;
+  --secondary: light-dark(#eee, #382b4a);
+  --muted: light-dark(#eee, #2e2340);
+  --accent: light-dark(#eee, #40315a);
   --border: var(--edge);
   --parchment: radial-gradient(130% 120% at 40% 35%, #f8eed5 40%, #e2cd9f);
 }
@@ -45,6 +45,7 @@ h1 { font-size: clamp(1.5rem, 3vw, 2rem); font-style: italic; }
 h2 { font-size: 1.35rem; }
 
 .masthead { display: flex; flex-wrap: wrap; justify-content: space-between; align-items: center; gap: 0.5rem; }
+.masthead hgroup p { margin: 0; color: var(--mist); }
 .heading { display: flex; flex-wrap: wrap; align-items: baseline; gap: 0.1rem 1rem; margin-bottom: 0.4rem; }
 .heading p { margin: 0; color: var(--mist); }
 

@@ -14,7 +14,13 @@ with Band = Synth {}
 
 view Page() {
   <main class="dark" on.keydown={hear_key(event)}>
-    <header class="masthead"><h1>"The Nervous Spellbook Waltz"</h1><Toolbar/></header>
+    <header class="masthead">
+      <hgroup>
+        <h1>"The Nervous Spellbook Waltz"</h1>
+        <p>"A bar on each page, in a book that can't keep them in order."</p>
+      </hgroup>
+      <Toolbar/>
+    </header>
     <Stage/>
     <Waltz/>
     <div class="workshop"><RulesPanel/><Shelf/></div>

@@ -63,3 +63,22 @@ test "damaged storage leaves a book that works" {
   tab.reload()
   expect waltz_in(tab).size == 16
 }
+
+test "the page and its editor fit a phone, even with a very long count" {
+  tab = open_tab("/")
+  tab.resize(360, 740)
+  tab.click("Wild")
+  tab.type("Widest leap", "21")
+  expect not tab.overflows_horizontally(css("html"))
+  for box in tab.bounding_boxes(css("#count, #rules, .page, .dial")) {
+    expect box.x >= 0.0 and box.x + box.width <= 360.0
+  }
+
+  tab.click("Write a page")
+  expect not tab.overflows_horizontally(css(".editor"))
+}
+
+test "clicking about at random breaks nothing" {
+  set_time_limit(120s)
+  open_with(triangle()).run_random_steps(150)
+}

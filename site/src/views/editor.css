@@ -21,4 +21,5 @@ footer { grid-column: 1 / -1; flex-wrap: wrap; justify-content: end; }
 @media (max-width: 700px) {
   form { grid-template-columns: minmax(0, 1fr); }
   .outlook { height: auto; }
+  footer .primary { flex-basis: 100%; }
 }

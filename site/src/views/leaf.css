@@ -8,14 +8,15 @@
   background: var(--parchment);
   box-shadow: 0 3px 10px #0007;
   color: var(--ink);
+  font-size: 1rem;
   font-weight: 400;
   line-height: 1.25;
   text-align: start;
 }
 
 .title { display: flex; align-items: center; gap: 0.35rem; }
-.name { overflow: hidden; font-size: 1rem; font-weight: 700; text-overflow: ellipsis; white-space: nowrap; }
-.foot { display: flex; justify-content: space-between; align-items: baseline; font-size: 0.9rem; }
+.name { overflow: hidden; font-weight: 700; text-overflow: ellipsis; white-space: nowrap; }
+.foot { display: flex; justify-content: space-between; align-items: baseline; font-size: 0.9em; }
 .chord { color: var(--chord); }
 .tags { color: var(--faded-ink); }
 

@@ -41,6 +41,18 @@
   line-height: 1.2;
 }
 
+.apology {
+  position: absolute;
+  inset: 0;
+  display: grid;
+  grid-template-columns: 1fr 1fr;
+  place-items: center;
+  margin: 0;
+  color: var(--faded-ink);
+  font-size: 4.2cqi;
+  font-style: italic;
+}
+
 .corners { position: absolute; inset: 2.8cqi 4.4cqi auto; display: flex; justify-content: space-between; }
 .corners, .join { color: var(--faded-ink); white-space: nowrap; }
 .corners b { color: var(--chord); }

@@ -23,6 +23,11 @@ pub view Spellbook() {
       <div class="spread">
         <div class="folio left"><Writing at={@left}/></div>
         <div class="folio right"><Writing at={@left + 1}/></div>
+        if desk.waltz.is_empty() {
+          <p class="apology">
+            <span>"Oh dear, oh dear."</span><span>"I can't find a waltz."</span>
+          </p>
+        }
         if @left > 0 { <PageTurn key={@left} left={@left}/> }
         <Riffle key={desk.shuffles} pages={desk.last_shuffle?.changed.size else 0}/>
       </div>

@@ -56,5 +56,9 @@ li { position: relative; margin: 0; }
 }
 
 @media (max-width: 540px) {
-  ol { grid-template-columns: repeat(2, minmax(0, 1fr)); }
+  ol { gap: 0.2rem 0.3rem; }
+  ol :global(.leaf) { padding: 0.3rem 0.25rem 0.15rem; font-size: 0.8rem; }
+  ol :global(.sigil) { display: none; }
+  .chooser { gap: 0; font-size: 0.8rem; }
+  .ribbon { right: 0.2rem; width: 0.8rem; }
 }

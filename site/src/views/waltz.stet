@@ -12,7 +12,7 @@ pub view Waltz() {
   <section id="waltz" aria-labelledby="waltz-title" tabindex="-1">
     <header class="heading">
       <h2 id="waltz-title">"This waltz"</h2>
-      <p>"Press a page to bookmark it, and it stays put."</p>
+      if not desk.waltz.is_empty() { <p>"Press a page to bookmark it, and it stays put."</p> }
       if desk.last_shuffle is some(shuffle) {
         <p><i>{shuffle_report(shuffle.changed.size, shuffle.wanted)}</i></p>
       }
