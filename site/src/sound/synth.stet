@@ -54,9 +54,14 @@ fn build_room(context: AudioContext) -> Room {
 fn play_bar(bar: Bar, manner: Manner) {
   now = sounding_soon(0.0) else return
 
+  // While the audio clock is suspended, bars would pile up, and then all sound at once.
+  if @next_bar_start > now.start + 2.0 * lead {
+    replace_fader()
+    return play_bar(bar, manner)
+  }
+
   // A bar that comes in time carries straight on from the one before.
-  is_in_time = now.start < @next_bar_start < now.start + 2.0 * lead
-  start = if is_in_time { @next_bar_start } else { now.start + lead }
+  start = if now.start < @next_bar_start { @next_bar_start } else { now.start + lead }
   seconds = F64(manner.length.ms()) / 1000.0
   eighth = seconds / F64(eighths_in_bar)
   for stroke in arrange(bar, manner.is_last) {
