@@ -22,7 +22,7 @@
   --muted: light-dark(#eee, #2e2340);
   --accent: light-dark(#eee, #40315a);
   --border: var(--edge);
-  --input: #9a8cae;
+  --input: light-dark(#777, #9a8cae);
   --parchment: radial-gradient(130% 120% at 40% 35%, #f8eed5 40%, #e2cd9f);
 }
 
