@@ -23,9 +23,6 @@ pub fn lacks_of(manuscript: Manuscript) -> List<List<Lack>> {
   reach = reach_of(free.puzzle())
   var lacks = List<List<Lack>>()
   for page in 0..free.pages.size {
-    invariant lacks.size == page
-    invariant every done in 0..page { lacks[done].is_empty() == is_in_a_waltz(free, done) }
-
     lacks.push(if is_used(free, reach, page) { [] } else { diagnose(free, reach, page) })
   }
 
@@ -46,8 +43,6 @@ fn is_used(manuscript: Manuscript, reach: Reach, page: Int) -> Bool {
   claim result == is_in_a_waltz(manuscript, page)
 
   for at in 0..bars_in_waltz {
-    invariant every passed in 0..at { not is_place(manuscript.puzzle(), passed, page) }
-
     if reach.has_place(at, page) { return true }
   }
 

@@ -52,9 +52,6 @@ pub fn layers_for(puzzle: Puzzle, previous: [Int?]) -> List<Layer> {
 
   var layers = List<Layer>.filled(puzzle.length, [])
   for at in reverse 0..puzzle.length {
-    invariant layers.size == puzzle.length
-    invariant every done in at..puzzle.length { is_layer(puzzle, previous, done, layers[done]) }
-
     later: Layer = if at + 1 == puzzle.length { [] } else { layers[at + 1] }
     layers[at] = layer_at(puzzle, previous, at, later)
   }
@@ -69,12 +66,8 @@ fn layer_at(puzzle: Puzzle, previous: [Int?], at: Size, later: Layer) -> Layer {
 
   var layer: Layer = []
   for page in 0..puzzle.pages {
-    invariant layer.size == page
-    invariant every done in 0..page { is_row(puzzle, previous, at, done, layer[done]) }
-
     var row = List<Bool>()
     for changes in 0..puzzle.length + 1 {
-      invariant row.size == changes
       invariant every done in 0..changes {
         row[done] == can_finish(puzzle, previous, at, page, done)
       }

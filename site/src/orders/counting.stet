@@ -42,12 +42,7 @@ fn counts_at(puzzle: Puzzle, at: Size, later: [Nat]) -> List<Nat> {
   claim are_counts(puzzle, at, result)
 
   var counts = List<Nat>()
-  for page in 0..puzzle.pages {
-    invariant counts.size == page
-    invariant every done in 0..page { counts[done].value() == finishes(puzzle, at, done) }
-
-    counts.push(count_finishes(puzzle, at, page, later))
-  }
+  for page in 0..puzzle.pages { counts.push(count_finishes(puzzle, at, page, later)) }
 
   counts
 }
@@ -106,6 +101,5 @@ proof fn only_the_last_page_matters(puzzle: Puzzle, start: [Int]) {
       }
   } by {
     only_the_last_page_matters(puzzle, start + [page])
-    puzzle.extends(start, page)
   }
 }

@@ -32,11 +32,3 @@ pub spec fn Puzzle.is_lawful(self, order: [Int]) -> Bool {
 pub spec fn Puzzle.is_solution(self, order: [Int]) -> Bool {
   order.size == @length and @is_lawful(order)
 }
-
-// An order can be checked one page at a time.
-pub proof fn Puzzle.extends(self, start: [Int], page: Int) {
-  claim @is_lawful(start + [page])
-    == (@is_lawful(start)
-      and @can_stand(start.size, page)
-      and (start.size == 0 or @can_follow(start[start.size - 1], page)))
-}

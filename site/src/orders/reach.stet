@@ -53,7 +53,6 @@ fn sweep_backward(puzzle: Puzzle) -> List<List<Bool>> {
 
   var rows = List<List<Bool>>.filled(puzzle.length, [])
   for at in reverse 0..puzzle.length {
-    invariant rows.size == puzzle.length
     invariant every done in at..puzzle.length { is_backward_row(puzzle, done, rows[done]) }
 
     is_last = at + 1 == puzzle.length

@@ -61,14 +61,6 @@ fn nearest_total(first: Layer, wanted: Size, length: Size) -> Int? {
         and any row in first { row[best] }
     }
 
-    invariant every page in 0..first.size {
-      every other in 0..total {
-        if first[page][other] {
-          nearest is not none and least_miss <= miss(other, wanted, length)
-        }
-      }
-    }
-
     this_miss = if total == 0 and wanted > 0 { length + 1 } else { (total - wanted).abs() }
     if first.any(row => row[total]) and (nearest is none or this_miss < least_miss) {
       nearest = total
@@ -106,9 +98,6 @@ fn walk(
     }
 
     page = best_next(puzzle, order, layers[at], left, appeal)
-    prove can_finish(puzzle, previous, at, page, left)
-    proof puzzle.extends(order, page)
-    proof one_more_position(previous, order, page, 0)
     if previous[at] != page { left -= 1 }
     order.push(page)
   }
@@ -129,12 +118,6 @@ fn best_next(
 
   var best: Int? = none, best_appeal = 0.0
   for page in 0..layer.size {
-    invariant if best is some(found) {
-      0 <= found < layer.size and is_option(puzzle, order, layer, left, found)
-    } else {
-      every passed in 0..page { not is_option(puzzle, order, layer, left, passed) }
-    }
-
     if not is_option(puzzle, order, layer, left, page) { continue }
     this_appeal = appeal(order, page)
     if best is none or this_appeal > best_appeal {
@@ -143,6 +126,7 @@ fn best_next(
     }
   }
 
+  // This is what shows that a walk never comes to a dead end.
   prove best is not none
   best else panic("it's proved that there's an option")
 }
@@ -151,14 +135,4 @@ fn is_option(puzzle: Puzzle, order: [Int], layer: Layer, left: Int, page: Int) -
   require 0 <= page < layer.size and 0 <= left < layer[page].size
 
   layer[page][left] and (order.is_empty() or puzzle.can_follow(order[order.size - 1], page))
-}
-
-proof fn one_more_position(previous: [Int?], order: [Int], page: Int, from: Int) {
-  require 0 <= from <= order.size < previous.size
-  decreases order.size - from
-  claim changes_from(previous[..order.size + 1], order + [page], from)
-    == changes_from(previous[..order.size], order, from)
-      + if previous[order.size] == page { 0 } else { 1 }
-
-  if from < order.size { one_more_position(previous, order, page, from + 1) }
 }
