@@ -18,9 +18,9 @@
   --background: var(--night);
   --card: var(--panel);
   --popover: var(--panel);
-  --secondary: light-dark(#eee, #382b4a);
+  --secondary: light-dark(#eee, #352846);
   --muted: light-dark(#eee, #2e2340);
-  --accent: light-dark(#eee, #40315a);
+  --accent: light-dark(#eee, #36294a);
   --border: var(--edge);
   --input: light-dark(#777, #9a8cae);
   --parchment: radial-gradient(130% 120% at 40% 35%, #f8eed5 40%, #e2cd9f);
