@@ -74,3 +74,14 @@ test "a change to bars that have been heard starts the waltz over" {
   wait(17s)
   expect bars_heard()[3..] == bars_named(waltz_in(tab))
 }
+
+test "the tempo and the dial are heard from the next bar" {
+  tab = open_with(triangle())
+  tab.type("Nervousness", "0")
+  start_playing(tab)
+  tab.type("Tempo", "90")
+  tab.type("Nervousness", "8")
+  wait(2.5s)
+  manners = Band.play.calls.map(call => (call.args.manner.length, call.args.manner.tremble))
+  expect manners == [(1s, 0.0), (2s, 0.5)]
+}

@@ -104,3 +104,26 @@ test "keeping a conjured neighbor brings a wallflower into the book" {
   tab.click("Keep this page")
   expect tab.texts(css(".wallflowers .name")) == ["Mole"]
 }
+
+test "a page shows the tags that it was given" {
+  (boxes, shown) =
+    each(("Opening", "opening"), ("Ending", "ending"), ("Opening Ending", "opens, ends"))
+  tab = open_with(triangle())
+  tab.click("Rewrite Noon")
+  for box in boxes.words() { tab.click(box) }
+  tab.click("Keep this page")
+  expect tab.texts(css("[aria-label='Rewrite Noon'] .tags")) == [shown]
+}
+
+test "the editor shows a bar's notes, and warns of a twin or of a page that no waltz could use" {
+  tab = open_with(triangle())
+  tab.click("Write a page")
+  expect tab.is_visible("It sounds just like Dawn, but is counted as a different page.")
+  expect tab.count(css(".complaint")) == 0
+  tab.click("A5 on beat 2½")
+  expect tab.attribute("A5 on beat 2½", "aria-pressed") == "true"
+  expect tab.count(css(".note-grid [aria-pressed=true]")) == 2 and tab.count(css(".ringing")) == 4
+  expect tab.texts(css(".complaint")) == [
+    "No page can follow it. It needs a page after it in any chord, starting on a note from F5 to A5.",
+  ]
+}
