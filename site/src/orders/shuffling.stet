@@ -118,6 +118,13 @@ fn best_next(
 
   var best: Int? = none, best_appeal = 0.0
   for page in 0..layer.size {
+    // The best so far is an option, and there's only none if no page so far was one.
+    invariant if best is some(found) {
+      0 <= found < layer.size and is_option(puzzle, order, layer, left, found)
+    } else {
+      every passed in 0..page { not is_option(puzzle, order, layer, left, passed) }
+    }
+
     if not is_option(puzzle, order, layer, left, page) { continue }
     this_appeal = appeal(order, page)
     if best is none or this_appeal > best_appeal {
