@@ -19,6 +19,13 @@ pub table Chord | symbol: Str | root: Tone | third: Tone | fifth: Tone | seventh
 
 pub Chord is Json
 
+pub spec fn Chord.has_tone(self, tone: Int) -> Bool {
+  tone == @root
+    or tone == @third
+    or tone == @fifth
+    or (@seventh is some(seventh) and tone == seventh)
+}
+
 pub fn Chord.tones(self) -> List<Tone> {
   var tones: List<Tone> = [@root, @third, @fifth]
   if @seventh is some(seventh) { tones.push(seventh) }

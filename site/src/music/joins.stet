@@ -40,6 +40,21 @@ fn falls_a_fifth(from: Chord, to: Chord) -> Bool {
 }
 
 pub fn Harmony.allows(self, from: Chord, to: Chord) -> Bool {
+  claim if from == to or self == :wild { result }
+  claim if self == :kindred {
+    result == any tone in 0..12 { from.has_tone(tone) and to.has_tone(tone) }
+  }
+
+  spec fall = (from.root - to.root).floor_mod(12)
+  claim if self == :spiral and from != to {
+    result == (fall == 7 or (from == :f_major and to == :b_diminished))
+  }
+
+  // A seventh falls by a fifth, or makes the deceptive cadence.
+  claim if self == :courtly and from != to and from.seventh is not none and result {
+    fall == 7 or (from == :e_seventh and to == :f_major)
+  }
+
   match self {
     :courtly => from == to or is_courtly(from, to)
     :kindred => from.tones().any(tone => to.tones().has(tone))
@@ -52,9 +67,9 @@ pub fn Harmony.allows(self, from: Chord, to: Chord) -> Bool {
 pub fn leap_between(from: Bar, to: Bar) -> Int { to.first_pitch() - from.last_pitch() }
 
 pub fn Rules.can_join(self, from: Bar, to: Bar) -> Bool {
-  claim result
-    == (@harmony.allows(from.chord, to.chord)
-      and from.last_pitch() - @leap <= to.first_pitch() <= from.last_pitch() + @leap)
+  spec last = pitch(from.chord, from.last_step())
+  spec first = pitch(to.chord, to.first_step())
+  claim result == (@harmony.allows(from.chord, to.chord) and last - @leap <= first <= last + @leap)
 
   leap_between(from, to).abs() <= @leap and @harmony.allows(from.chord, to.chord)
 }
