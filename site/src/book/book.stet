@@ -52,6 +52,12 @@ pub fn Book.positions(self) -> List<Int?> {
 
 // The waltz's pages as they're played, which is an empty list if there's no waltz.
 pub fn Book.pages_in_order(self) -> List<Page> {
+  claim if @waltz is some(order) {
+    result.size == 16 and every at in 0..16 { result[at] == @manuscript.pages[order[at]] }
+  } else {
+    result.is_empty()
+  }
+
   order = @waltz else return []
   order.map(page => @manuscript.pages[page])
 }

@@ -78,11 +78,17 @@ pub fn Manuscript.count_waltzes(self) -> Nat {
 pub fn Manuscript.bookmark_count(self) -> Int { @bookmarks.count(mark => mark is not none) }
 
 pub fn Manuscript.without_bookmarks(self) -> Manuscript {
+  claim result.pages == @pages and result.rules == @rules
+  claim every mark in result.bookmarks { mark is none }
+
   Manuscript { pages: @pages, rules: @rules }
 }
 
 // Holds a page at a position, or with none, frees the position.
 pub fn Manuscript.with_bookmark(self, at: Position, page: Int?) -> Manuscript {
+  claim result.pages == @pages and result.rules == @rules and result.bookmarks[at] == page
+  claim every other in 0..16 { other == at or result.bookmarks[other] == @bookmarks[other] }
+
   var bookmarks = @bookmarks
   bookmarks[at] = page
   Manuscript { ..self, bookmarks }
@@ -90,6 +96,11 @@ pub fn Manuscript.with_bookmark(self, at: Position, page: Int?) -> Manuscript {
 
 // Replaces the page at an index, or adds one if the index is just past the last.
 pub fn Manuscript.with_page(self, index: Int, page: Page) -> Manuscript {
+  require 0 <= index <= @pages.size
+  claim result.rules == @rules and result.bookmarks == @bookmarks
+  claim result.pages.size == max(@pages.size, index + 1) and result.pages[index] == page
+  claim every other in 0..@pages.size { other == index or result.pages[other] == @pages[other] }
+
   var pages = @pages
   if index == pages.size { pages.push(page) } else { pages[index] = page }
   Manuscript { ..self, pages }
@@ -97,6 +108,7 @@ pub fn Manuscript.with_page(self, index: Int, page: Page) -> Manuscript {
 
 pub fn Manuscript.without_page(self, torn: Int) -> Manuscript {
   require 0 <= torn < @pages.size
+  claim result.pages == @pages[..torn] + @pages[torn + 1..] and result.rules == @rules
 
   // Every other bookmark still holds the same page, though its index may have changed.
   claim every at in 0..16 {
