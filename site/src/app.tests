@@ -1,6 +1,7 @@
+import json
 import test_tabs { css, open_tab, wait }
-import ./book/samples { triangle }
-import ./visits { Silence, count_in, differences, open_with, waltz_in }
+import ./book/samples { mended_names, misnamed, triangle }
+import ./visits { Silence, count_in, differences, open_with, pages_in, waltz_in }
 
 with test_tabs, Band = Silence {}
 
@@ -62,6 +63,16 @@ test "damaged storage leaves a book that works" {
   tab.store(:local, "order", each("[1,2]", "[-1,99,0,0,0,0,0,0,0,0,0,0,0,0,0,0]"))
   tab.reload()
   expect waltz_in(tab).size == 16
+}
+
+test "a book that was saved with bad names opens with all of its pages" {
+  expect pages_in(open_with(misnamed())) == mended_names
+}
+
+test "bad names that another tab saves are mended too" {
+  tab = open_tab("/")
+  tab.store(:local, "manuscript", json.encode(misnamed()))
+  expect pages_in(tab) == mended_names
 }
 
 test "the page and its editor fit a phone, even with a very long count" {

@@ -13,6 +13,7 @@ pub fn open_with(manuscript: Manuscript) -> BrowserTab {
 }
 
 pub fn waltz_in(tab: BrowserTab) -> List<Text> { tab.texts(css("#waltz .name")) }
+pub fn pages_in(tab: BrowserTab) -> List<Text> { tab.texts(css("#pages .name")) }
 pub fn count_in(tab: BrowserTab) -> Text { tab.texts(css("#count")).join("") }
 
 // The bars, counting from 1, at which two waltzes differ.

@@ -2,12 +2,14 @@
 import ../orders/changes { changes_from }
 import ../orders/shuffling { miss, shuffled }
 import ./manuscript { Manuscript, Page, bars_in_waltz, renumbered }
+import ./names { are_well_named, with_good_names }
 import ./taste { Taste }
 
 // How many pages should change between performances.
 pub type Nervousness = Int where 0 <= it <= bars_in_waltz
 
 pub type Book { pub readonly manuscript: Manuscript, pub readonly waltz: List<Int>? }
+  claim are_well_named(@manuscript.pages)
   claim if @waltz is some(order) { @manuscript.is_waltz(order) }
   // The book is never without a waltz if its pages can make one.
   claim every order: List<Int> {
@@ -15,15 +17,17 @@ pub type Book { pub readonly manuscript: Manuscript, pub readonly waltz: List<In
   }
 
 // Opens a manuscript at the waltz that comes nearest to changing `wanted` pages of `previous`.
-pub fn Book.new(manuscript: Manuscript, previous: [Int?], wanted: Nervousness, seed: Int) -> Book {
+// It may have come from a link or from storage, so this is where bad names are mended.
+pub fn Book.new(given: Manuscript, previous: [Int?], wanted: Nervousness, seed: Int) -> Book {
   require previous.size == bars_in_waltz
-  claim identical(result.manuscript, manuscript)
+  claim identical(result.manuscript, with_good_names(given))
   claim result.is_nearest(previous, wanted)
 
+  manuscript = with_good_names(given)
   var taste = Taste(manuscript, previous, wanted, seed)
   waltz =
     shuffled(manuscript.puzzle(), previous, wanted, (order, page) => taste.appeal(order, page))
-  Book { manuscript: copy manuscript, waltz }
+  Book { manuscript, waltz }
 }
 
 pub spec fn Book.is_nearest(self, previous: [Int?], wanted: Int) -> Bool {
@@ -78,7 +82,8 @@ pub fn Book.shuffle(edit self, nervousness: Nervousness, seed: Int) {
 
 // The book after an edit, which moves as few of the waltz's pages as it can.
 pub fn Book.revised(self, manuscript: Manuscript, seed: Int) -> Book {
-  claim identical(result.manuscript, manuscript) and result.is_nearest(@positions(), 0)
+  claim identical(result.manuscript, with_good_names(manuscript))
+  claim result.is_nearest(@positions(), 0)
 
   Book(manuscript, @positions(), 0, seed)
 }

@@ -12,3 +12,13 @@ pub fn triangle() -> Manuscript {
     pages: [opening("Dawn", "A....."), plain("Noon", "B....."), ending("Dusk", "c.....")],
   }
 }
+
+// The editor couldn't make this book, but anyone can put it in a link.
+pub fn misnamed() -> Manuscript {
+  strays = [plain("Noon", "B....."), plain("", "A....."), plain("w".repeat(300), "A.....")]
+  Manuscript { pages: triangle().pages + strays }
+}
+
+pub const mended_names: List<Text> = [
+  "Dawn", "Noon", "Dusk", "Noon 2", "Bramble", "wwwwwwwwwwwwwwwwwwww",
+]

@@ -1,7 +1,9 @@
+import codec
+import json
 import test_tabs { BrowserTab, open_tab, wait }
-import ../book/samples { triangle }
+import ../book/samples { mended_names, misnamed, triangle }
 import ../music/bars { written }
-import ../visits { count_in, open_with, waltz_in }
+import ../visits { count_in, open_with, pages_in, waltz_in }
 
 with test_tabs
 
@@ -39,6 +41,24 @@ test "a link that was cut short changes nothing" {
   wait(1s)
   expect tab.is_visible("That link is damaged, so your book is as it was.")
   expect count_in(tab) == "10,923"
+}
+
+test "a link's pages get names of their own, so the one that's pressed is the one torn out" {
+  manuscript = misnamed().with_bookmark(1, 1)
+  parcel = `{"manuscript":`
+    + json.encode(manuscript)
+    + `,"order":`
+    + json.encode(manuscript.bookmarks)
+    + "}"
+  tab = open_tab("/#book={codec.base64_url(parcel)}")
+  wait(1s)
+
+  // Six pages all join, so (5^14 - 1) / 6 ways lead from the bookmark to the ending.
+  expect pages_in(tab) == mended_names and count_in(tab) == "1,017,252,604"
+  tab.click("Rewrite Noon 2")
+  tab.click("Tear out")
+  expect pages_in(tab) == mended_names.filter(name => name != "Noon 2")
+  expect tab.attribute("Bookmark Noon at bar 2", "aria-pressed") == "true"
 }
 
 test "the MIDI file has this waltz, at the chosen tempo" {

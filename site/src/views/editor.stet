@@ -3,6 +3,7 @@ import icons { Icon }
 import widgets/dialog
 import ../book/lacks { Side, lacks_of, neighbors }
 import ../book/manuscript { Manuscript, Page }
+import ../book/names { longest_name }
 import ../music/bars { Bar }
 import ../music/chords { Chord }
 import ../sound/band { Band, Manner }
@@ -48,7 +49,11 @@ view Fields(page: Page) {
 
   <label>
     "Name"
-    <input maxlength="20" value={page.name} on.input={rewrite(Page { ..page, name: value })}/>
+    <input
+      maxlength={longest_name}
+      value={page.name}
+      on.input={rewrite(Page { ..page, name: value })}
+    />
   </label>
   <fieldset>
     <legend>"Chord"</legend>
