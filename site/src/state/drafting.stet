@@ -1,16 +1,13 @@
 // The page that's being written. The book doesn't change until it's kept.
-import unicode
 import widgets/dialog
 import ../book/conjuring { conjure_neighbor }
+import ../book/drafts { Draft }
 import ../book/lacks { Side }
-import ../book/manuscript { Manuscript, Page, most_pages }
+import ../book/manuscript { Page }
 import ../book/names { spare_name }
 import ../music/bars { written }
 import ./desk
 import ./player
-
-// `original` is the page as the editor opened, and `is_new` says that the book didn't have it.
-pub data Draft { original: Page, is_new: Bool, page: Page }
 
 pub var current: Draft? = none
 
@@ -30,29 +27,6 @@ pub fn open_neighbor(page: Int, side: Side) {
 
 pub fn rewrite(take page: Page) {
   if edit @current is some(draft) { draft.page = page }
-}
-
-// If another tab has changed the original or torn it out, the draft goes in as a new page.
-pub fn Draft.index_in(self, manuscript: Manuscript) -> Int {
-  if @is_new {
-    manuscript.pages.size
-  } else {
-    manuscript.pages.find(@original) else manuscript.pages.size
-  }
-}
-
-pub type Verdict = kept(Manuscript) | refused(reason: Text)
-
-pub fn Draft.kept_in(self, manuscript: Manuscript) -> Verdict {
-  index = @index_in(manuscript)
-  name = unicode.trim(@page.name)
-  if index == most_pages { return :refused("The book has no room for another page.") }
-  if name.is_empty() { return :refused("Give the page a name.") }
-  for other, page in manuscript.pages {
-    if other != index and page.name == name { return :refused("Another page has that name.") }
-  }
-
-  :kept(manuscript.with_page(index, Page { ..@page, name }))
 }
 
 pub fn keep() {

@@ -1,6 +1,7 @@
 // The dialog in which a page is written, which shows what keeping it would do to the book.
 import icons { Icon }
 import widgets/dialog
+import ../book/drafts { Draft }
 import ../book/lacks { Side, lacks_of, neighbors }
 import ../book/manuscript { Manuscript, Page }
 import ../book/names { longest_name }
@@ -8,7 +9,7 @@ import ../music/bars { Bar }
 import ../music/chords { Chord }
 import ../sound/band { Band, Manner }
 import ../state/desk
-import ../state/drafting { Draft, rewrite }
+import ../state/drafting { rewrite }
 import ../state/settings
 import ./note_grid { NoteGrid }
 import ./staff { Staff }
@@ -94,7 +95,7 @@ view Outlook(draft: Draft) {
   <div class="outlook">
     match draft.kept_in(desk.manuscript) {
       :kept(revision) => <Consequences revision={revision} index={draft.index_in(desk.manuscript)}/>
-      :refused(reason) => <p class="complaint" role="alert">{reason}</p>
+      :refused(refusal) => <p class="complaint" role="alert">{refusal.reason}</p>
     }
   </div>
 }
