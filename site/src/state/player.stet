@@ -61,8 +61,19 @@ action perform() {
 
 // Returns false if an edit cut the waltz short.
 fn play_waltz() -> Bool {
+  claim before Band.play(bar, _) { last next_cue returned :play(page) and bar == page.bar }
+
+  // Each cue is asked for with just the bars that have been played.
+  claim before next_cue(_, pages) {
+    Band.play.calls.map(call => call.args.bar) == pages.map(page => page.bar)
+  }
+
+  claim if succeeds { result == (Band.play.calls.size == 16) }
+
   var heard = List<Page>(), due = Clock.monotonic()
   loop {
+    invariant Band.play.calls.map(call => call.args.bar) == heard.map(page => page.bar)
+
     cue = next_cue(desk.open_book, heard)
     :play(page) = cue else return cue == :finished
     @phase = :playing(heard.size)

@@ -1,7 +1,9 @@
 import test_tabs { BrowserTab, css, open_tab, wait }
+import ../book/manuscript { Manuscript }
 import ../book/samples { triangle }
 import ../book/starter { starter }
 import ../music/bars { Bar }
+import ../music/joins { Rules }
 import ../visits { Silence, bars_heard, differences, open_with, waltz_in }
 
 with test_tabs, Band = Silence {}
@@ -73,6 +75,18 @@ test "a change to bars that have been heard starts the waltz over" {
   tab.click("Dusk (Am)")
   wait(17s)
   expect bars_heard()[3..] == bars_named(waltz_in(tab))
+}
+
+test "a page follows itself only for as long as that's allowed" {
+  manuscript = Manuscript { ..triangle(), rules: Rules { may_repeat: true } }
+  tab = open_with(manuscript.with_bookmark(1, 0))
+  tab.click("Lift all bookmarks")
+  start_playing(tab)
+  is_allowed = each(true, false)
+  if not is_allowed { tab.click("A page may follow itself") }
+  wait(15.5s)
+  heard = bars_heard()
+  expect heard == bars_named(waltz_in(tab)) and (heard[1] == heard[0]) == is_allowed
 }
 
 test "the tempo and the dial are heard from the next bar" {
