@@ -60,9 +60,12 @@ fn is_used(manuscript: Manuscript, reach: Reach, page: Int) -> Bool {
 fn diagnose(manuscript: Manuscript, reach: Reach, page: Int) -> List<Lack> {
   claim result.size > 0
 
+  // A page with both tags leads out on each side by itself, but one bar is no way through.
+  is_stranded =
+    Side.all.all(side => leads_out(reach, page, side) and not is_linked(reach, page, side))
   var lacks = List<Lack>()
   for side in Side.all {
-    if leads_out(reach, page, side) { continue }
+    if leads_out(reach, page, side) and not is_stranded { continue }
     is_alone = neighbors(manuscript, page, side).is_empty()
     lacks.push(if is_alone { :neighbor(side) } else { :way_through(side) })
   }
@@ -75,6 +78,14 @@ pub fn leads_out(reach: Reach, page: Int, side: Side) -> Bool {
   match side {
     :before => reach.from_start.any(row => row[page])
     :after => reach.to_end.any(row => row[page])
+  }
+}
+
+// The same, by way of at least one join.
+fn is_linked(reach: Reach, page: Int, side: Side) -> Bool {
+  match side {
+    :before => reach.from_start[1..].any(row => row[page])
+    :after => reach.to_end[..bars_in_waltz - 1].any(row => row[page])
   }
 }
 

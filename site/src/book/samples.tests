@@ -1,5 +1,7 @@
 import ../music/bars { written }
+import ../music/joins { Rules }
 import ./manuscript { Manuscript, Page }
+import ./starter { starter }
 
 pub fn plain(name: Str, tune: Str) -> Page { Page { name, bar: written(:a_minor, tune) } }
 pub fn opening(name: Str, tune: Str) -> Page { Page { ..plain(name, tune), is_opening: true } }
@@ -22,3 +24,15 @@ pub fn misnamed() -> Manuscript {
 pub const mended_names: List<Text> = [
   "Dawn", "Noon", "Dusk", "Noon 2", "Bramble", "wwwwwwwwwwwwwwwwwwww",
 ]
+
+// The starter, and at index 22 a page with both tags that no other joins.
+pub fn with_hermit() -> Manuscript {
+  hermit = Page {
+    name: "Hermit",
+    bar: written(:b_seventh, "C....."),
+    is_opening: true,
+    is_ending: true,
+  }
+
+  Manuscript { pages: starter.pages + [hermit], rules: Rules { leap: 2 } }
+}

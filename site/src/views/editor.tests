@@ -1,6 +1,6 @@
 import test_tabs { css, open_tab, role, wait }
 import ../book/manuscript { most_pages }
-import ../book/samples { plain, triangle }
+import ../book/samples { plain, triangle, with_hermit }
 import ../music/bars { written }
 import ../visits { Silence, bars_heard, count_in, open_with, waltz_in }
 
@@ -103,6 +103,17 @@ test "keeping a conjured neighbor brings a wallflower into the book" {
   tab.click("Conjure one after Banshee")
   tab.click("Keep this page")
   expect tab.texts(css(".wallflowers .name")) == ["Mole"]
+}
+
+test "a page with both tags that nothing joins says so, and a conjured neighbor brings it in" {
+  tab = open_with(with_hermit())
+  expect tab.texts(css(".wallflowers li:last-child p")) == [
+    "No page can come before it. It needs a page before it in Am or B7, ending on a note from C4 to D4.",
+    "No page can follow it. It needs a page after it in E7 or B7, starting on a note from C4 to D4.",
+  ]
+  tab.click("Conjure one {each("before", "after")} Hermit")
+  tab.click("Keep this page")
+  expect tab.texts(css(".usable .name")).has("Hermit")
 }
 
 test "a page shows the tags that it was given" {
