@@ -32,3 +32,11 @@ pub spec fn Puzzle.is_lawful(self, order: [Int]) -> Bool {
 pub spec fn Puzzle.is_solution(self, order: [Int]) -> Bool {
   order.size == @length and @is_lawful(order)
 }
+
+// Whether some pages in a row break no rule, if they begin at the position `first`.
+pub spec fn Puzzle.is_passage(self, first: Int, passage: [Int]) -> Bool {
+  0 <= first <= @length - passage.size
+    and (every at in 0..passage.size { 0 <= passage[at] < @pages })
+    and (every at in 0..passage.size { @can_stand(first + at, passage[at]) })
+    and (every at in 1..passage.size { @can_follow(passage[at - 1], passage[at]) })
+}

@@ -15,11 +15,49 @@ pub spec fn is_place(puzzle: Puzzle, at: Int, page: Int) -> Bool {
     and any order: List<Int> { puzzle.is_solution(order) and order[at] == page }
 }
 
+// Whether a passage leads from the first position to this page at this one.
+pub spec fn has_way_to(puzzle: Puzzle, at: Int, page: Int) -> Bool {
+  at >= 0 and any way: List<Int> {
+    way.size == at + 1 and way[at] == page and puzzle.is_passage(0, way)
+  }
+}
+
+// Whether one leads on from there to the last position.
+pub spec fn has_way_from(puzzle: Puzzle, at: Int, page: Int) -> Bool {
+  at < puzzle.length and any way: List<Int> {
+    way.size == puzzle.length - at and way[0] == page and puzzle.is_passage(at, way)
+  }
+}
+
+pub spec fn Reach.marks_ways_of(self, puzzle: Puzzle) -> Bool {
+  @from_start.size == puzzle.length
+    and @to_end.size == puzzle.length
+    and every at in 0..puzzle.length {
+      @from_start[at].size == puzzle.pages
+        and @to_end[at].size == puzzle.pages
+        and every page in 0..puzzle.pages {
+          @from_start[at][page] == has_way_to(puzzle, at, page)
+            and @to_end[at][page] == has_way_from(puzzle, at, page)
+        }
+    }
+}
+
 pub fn reach_of(puzzle: Puzzle) -> Reach {
+  claim result.marks_ways_of(puzzle)
   claim every at in 0..puzzle.length {
     every page in 0..puzzle.pages { result.has_place(at, page) == is_place(puzzle, at, page) }
   } by {
     places_are_exact(puzzle, at, page)
+  }
+
+  prove every at in 0..puzzle.length {
+    every page in 0..puzzle.pages {
+      is_reached(puzzle, at, page) == has_way_to(puzzle, at, page)
+        and can_end(puzzle, at, page) == has_way_from(puzzle, at, page)
+    }
+  } by {
+    ways_to_are_exact(puzzle, at, page)
+    ways_from_are_exact(puzzle, at, page)
   }
 
   Reach { from_start: sweep_forward(puzzle), to_end: sweep_backward(puzzle) }

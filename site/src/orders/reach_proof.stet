@@ -64,3 +64,63 @@ spec fn way_on(puzzle: Puzzle, start: [Int]) -> [Int] {
     else return []
   way_on(puzzle, start + [to])
 }
+
+proof fn ways_to_are_exact(puzzle: Puzzle, at: Int, page: Int) {
+  require 0 <= at < puzzle.length and 0 <= page < puzzle.pages
+  claim is_reached(puzzle, at, page) == has_way_to(puzzle, at, page)
+
+  prove every way: List<Int> {
+    if way.size == at + 1 and puzzle.is_passage(0, way) { is_reached(puzzle, at, way[at]) }
+  } by {
+    passages_are_reached(puzzle, way, at)
+  }
+
+  if is_reached(puzzle, at, page) {
+    found = way_to(puzzle, at, page)
+    prove found.size == at + 1 and found[at] == page and puzzle.is_passage(0, found)
+  }
+}
+
+proof fn ways_from_are_exact(puzzle: Puzzle, at: Int, page: Int) {
+  require 0 <= at < puzzle.length and 0 <= page < puzzle.pages
+  claim can_end(puzzle, at, page) == has_way_from(puzzle, at, page)
+
+  prove every way: List<Int> {
+    if way.size == puzzle.length - at and puzzle.is_passage(at, way) { can_end(puzzle, at, way[0]) }
+  } by {
+    passages_end(puzzle, at, way, 0)
+  }
+
+  if can_end(puzzle, at, page) {
+    found = way_from(puzzle, at, page)
+    prove found.size == puzzle.length - at and found[0] == page and puzzle.is_passage(at, found)
+  }
+}
+
+proof fn passages_are_reached(puzzle: Puzzle, way: [Int], at: Int) {
+  require puzzle.is_passage(0, way) and 0 <= at < way.size
+  claim is_reached(puzzle, at, way[at])
+
+  if at > 0 { passages_are_reached(puzzle, way, at - 1) }
+}
+
+proof fn passages_end(puzzle: Puzzle, first: Int, way: [Int], at: Int) {
+  require puzzle.is_passage(first, way) and first + way.size == puzzle.length and 0 <= at < way.size
+  decreases way.size - at
+  claim can_end(puzzle, first + at, way[at])
+
+  if at + 1 < way.size { passages_end(puzzle, first, way, at + 1) }
+}
+
+// A passage from this page at this position to the last.
+spec fn way_from(puzzle: Puzzle, at: Int, page: Int) -> [Int] {
+  require can_end(puzzle, at, page)
+  decreases puzzle.length - at
+  claim result.size == puzzle.length - at and result[0] == page and puzzle.is_passage(at, result)
+
+  if at + 1 == puzzle.length { return [page] }
+  to = range_list(0, puzzle.pages)
+      .first_where(other => can_end(puzzle, at + 1, other) and puzzle.can_follow(page, other))
+    else return []
+  [page] + way_from(puzzle, at + 1, to)
+}
