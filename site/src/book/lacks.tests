@@ -1,5 +1,4 @@
 import ../music/bars { written }
-import ./manuscript { Page }
 import ./samples { ending, opening, plain, triangle, with_hermit }
 import ./starter { starter }
 

@@ -42,6 +42,14 @@ pub spec fn Manuscript.is_waltz(self, order: [Int]) -> Bool {
     })
 }
 
+// Whether some pages in a row break none of those rules, if they begin at the position `first`.
+pub spec fn Manuscript.is_passage(self, first: Int, passage: [Int]) -> Bool {
+  0 <= first <= 16 - passage.size
+    and (every at in 0..passage.size { 0 <= passage[at] < @pages.size })
+    and (every at in 0..passage.size { @can_stand(first + at, passage[at]) })
+    and (every at in 1..passage.size { @can_follow(passage[at - 1], passage[at]) })
+}
+
 pub fn Manuscript.can_follow(self, from: Int, to: Int) -> Bool {
   require 0 <= from < @pages.size and 0 <= to < @pages.size
 
@@ -59,6 +67,11 @@ fn Manuscript.can_stand(self, at: Int, page: Int) -> Bool {
 pub fn Manuscript.puzzle(self) -> Puzzle {
   claim result.pages == @pages.size and result.length == 16
   claim every order: List<Int> { result.is_solution(order) == @is_waltz(order) }
+  claim every first in 0..16 {
+    every passage: List<Int> {
+      result.is_passage(first, passage) == @is_passage(first, passage)
+    }
+  }
 
   size = @pages.size
   Puzzle {
