@@ -3,8 +3,9 @@
 import random
 import ../music/bars { Bar, Step, pitch, top_step }
 import ../music/chords { Chord }
+import ../music/edges { Side, fits_beside, fitting_edges }
 import ../orders/reach { Reach, reach_of }
-import ./lacks { Side, fits_beside, fitting_edges, leads_out }
+import ./lacks { leads_out }
 import ./manuscript { Manuscript, Page, all_positions }
 import ./names { spare_name }
 

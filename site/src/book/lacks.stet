@@ -1,13 +1,12 @@
 // Says why a page is in no waltz, and what kind of neighbor it lacks.
-import ../music/bars { Bar, Step, note_name, pitch, top_step }
+import ../music/bars { Bar }
 import ../music/chords { Chord }
+import ../music/edges { Side, want_beside }
 import ../music/joins { Rules }
 import ../orders/reach { Reach, has_way_from, has_way_to, is_place, reach_of }
 import ./manuscript { Manuscript, Page, bars_in_waltz }
 
 part lacks_proof
-
-pub type Side = before | after
 
 pub type Lack =
   | neighbor(Side)     // No other page joins it on this side.
@@ -181,23 +180,6 @@ pub fn neighbors(manuscript: Manuscript, page: Int, side: Side) -> List<Text> {
   names
 }
 
-// A chord, and the note at the edge that faces a bar.
-pub data Edge { chord: Chord, step: Step }
-
-pub fn Edge.bar(self) -> Bar {
-  Bar { chord: @chord, melody: [@step, none, none, none, none, none] }
-}
-
-// Every edge that a neighbor on one side of a bar could have.
-pub fn fitting_edges(rules: Rules, bar: Bar, side: Side) -> List<Edge> {
-  edges = Chord.all.flat_map(chord => List.filled_by(top_step + 1, step => Edge { chord, step }))
-  edges.filter(edge => fits_beside(rules, bar, edge.bar(), side))
-}
-
-pub fn fits_beside(rules: Rules, bar: Bar, neighbor: Bar, side: Side) -> Bool {
-  if side == :before { rules.can_join(neighbor, bar) } else { rules.can_join(bar, neighbor) }
-}
-
 // The sides on which a new page might help.
 pub fn Lack.sides(self) -> List<Side> {
   match self {
@@ -227,14 +209,11 @@ pub fn Lack.remedy(self, rules: Rules, bar: Bar) -> Text {
 
 // Such as "a page after it in E7 or B7, starting on a note from F5 to A5".
 fn wanted(rules: Rules, bar: Bar, side: Side) -> Text {
-  // There's always an edge, since every rule lets a chord and a note stay as they are.
-  edges = fitting_edges(rules, bar, side).sorted_by(edge => pitch(edge.chord, edge.step))
-  names = edges.map(edge => note_name(edge.chord, edge.step))
-  (lowest, highest) = (names[0], names[names.size - 1])
+  want = want_beside(rules, bar, side)
+  (lowest, highest) = (want.lowest.note(), want.highest.note())
   notes = if lowest == highest { "on {lowest}" } else { "on a note from {lowest} to {highest}" }
-  chords = Chord.all.filter(chord => edges.any(edge => edge.chord == chord))
   verb = if side == :before { "ending" } else { "starting" }
-  "a page {side.name} it in {either(chords)}, {verb} {notes}"
+  "a page {side.name} it in {either(want.chords)}, {verb} {notes}"
 }
 
 pub fn either(chords: [Chord]) -> Text {

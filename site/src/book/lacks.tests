@@ -61,6 +61,31 @@ test "a remedy names the chords and the notes that would join" {
     == "It needs a page before it in E7, ending on G♯4."
 }
 
-test "some neighbor fits any bar under any rules" (rules: Rules, bar: Bar, side: Side) {
-  expect not fitting_edges(rules, bar, side).is_empty()
+test "each lack has its own words, and offers to conjure on the side that they name" {
+  before = "a page before it in Am or B7, ending on a note from E4 to G4"
+  after = "a page after it in E7 or B7, starting on a note from D5 to F5"
+  cases: List<(Lack, List<Side>, Text)> = [
+    (:neighbor(:before), [:before], "No page can come before it. It needs {before}."),
+    (:neighbor(:after), [:after], "No page can follow it. It needs {after}."),
+    (
+      :way_through(:before),
+      [:before],
+      "No opening leads to it in time. It needs {before}, that an opening leads to.",
+    ),
+    (
+      :way_through(:after),
+      [:after],
+      "It can't reach an ending in time. It needs {after}, that leads to an ending.",
+    ),
+    (
+      :detour,
+      [:before, :after],
+      "It's on the way from an opening to an ending, but never in just sixteen bars. "
+        + "It needs a way of another length: {after}, or {before}.",
+    ),
+  ]
+  for (lack, sides, words) in cases {
+    remedy = lack.remedy(Rules { leap: 2 }, written(:b_seventh, "F...d."))
+    expect "{lack.complaint()} {remedy}" == words and lack.sides() == sides
+  }
 }

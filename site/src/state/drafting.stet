@@ -2,10 +2,10 @@
 import widgets/dialog
 import ../book/conjuring { conjure_neighbor }
 import ../book/drafts { Draft }
-import ../book/lacks { Side }
 import ../book/manuscript { Page }
 import ../book/names { spare_name }
 import ../music/bars { written }
+import ../music/edges { Side }
 import ./desk
 import ./player
 

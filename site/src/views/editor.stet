@@ -2,11 +2,12 @@
 import icons { Icon }
 import widgets/dialog
 import ../book/drafts { Draft }
-import ../book/lacks { Side, lacks_of, neighbors }
+import ../book/lacks { lacks_of, neighbors }
 import ../book/manuscript { Manuscript, Page }
 import ../book/names { longest_name }
 import ../music/bars { Bar }
 import ../music/chords { Chord }
+import ../music/edges { Side }
 import ../sound/band { Band, Manner }
 import ../state/desk
 import ../state/drafting { rewrite }
