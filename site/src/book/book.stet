@@ -89,5 +89,8 @@ pub fn Book.revised(self, manuscript: Manuscript, seed: Int) -> Book {
 }
 
 pub fn Book.without_page(self, torn: Int, seed: Int) -> Book {
+  require 0 <= torn < @manuscript.pages.size
+  claim identical(result.manuscript, @manuscript.without_page(torn))
+
   Book(@manuscript.without_page(torn), @positions().map(page => renumbered(page, torn)), 0, seed)
 }

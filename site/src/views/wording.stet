@@ -12,6 +12,10 @@ expect grouped("0") == "0"
 expect grouped("123456") == "123,456"
 expect grouped("6132610415680998648961") == "6,132,610,415,680,998,648,961"
 
+test "digits are grouped as an Int's are" (count: Size) {
+  expect grouped("{count}") == count.with_commas()
+}
+
 pub table mood(nervousness: Int) -> Str {
   0       => "Serene"
   1..=3   => "Uneasy"

@@ -1,0 +1,42 @@
+import ../music/joins { Rules }
+import ./manuscript { Page, Position }
+import ./samples { triangle }
+
+const noon = `{"name":"Noon","bar":{"chord":"a_minor","melody":[6,null,null,null,null,null]}},`
+
+fn forged(part: Str, by: Str) -> Book? {
+  parcel = json.encode(Parcel { manuscript: triangle(), order: List.filled(16, some(0)) })
+  expect parcel.contains(part)
+  unpack(codec.base64_url(parcel.replace_first(part, by)), 1)
+}
+
+test "a link brings back any book as it was" (page: Page, rules: Rules, at: Position, seed: u8) {
+  manuscript = Manuscript { ..triangle(), rules }.with_page(3, page).with_bookmark(at, 1)
+  sent = Book.fresh(manuscript, seed)
+  expect unpack(pack(sent), 256) == sent
+}
+
+test "a link is refused if it has a bar, a rule or a bookmark that can't be" {
+  (part, by) = each(
+    (`"melody":[5,`, `"melody":[null,`),
+    (`"melody":[5,`, `"melody":[13,`),
+    (`"melody":[5,`, `"melody":[5,5,`),
+    (`"a_minor"`, `"a_major"`),
+    (`"leap":4`, `"leap":-1`),
+    (`"leap":4`, `"leap":22`),
+    (`"bookmarks":[null,`, `"bookmarks":[3,`),
+    (`"bookmarks":[null,`, `"bookmarks":[`),
+    (`"order":[0,`, `"order":[`),
+  )
+  expect forged(part, by) is none
+}
+
+test "a link may hold 64 pages, and no more" {
+  expect forged(`"pages":[`, `"pages":[` + noon.repeat(61))?.manuscript.pages.size == 64
+  expect forged(`"pages":[`, `"pages":[` + noon.repeat(62)) is none
+}
+
+test "a link's order is mended, even if it names no page" {
+  opened = forged(`"order":[0,0,`, `"order":[-1,99,`) else panic("it was refused")
+  expect opened.manuscript == triangle() and opened.positions()[0] == 0
+}
