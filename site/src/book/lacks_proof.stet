@@ -8,6 +8,8 @@ proof fn reach_shows_ways_before(manuscript: Manuscript, reach: Reach, page: Int
   claim has_way(manuscript, page, :before) == any at in 1..16 { reach.from_start[at][page] }
 
   prove manuscript.puzzle().is_passage(0, [page]) == manuscript.pages[page].is_opening
+
+  // A way's length says at which position it leaves the page.
   prove every way: List<Int> {
     if way.size >= 2 and manuscript.is_passage(0, way) and way[way.size - 1] == page {
       has_way_to(manuscript.puzzle(), way.size - 1, page) and reach.from_start[way.size - 1][page]
@@ -22,6 +24,7 @@ proof fn reach_shows_ways_after(manuscript: Manuscript, reach: Reach, page: Int)
   claim has_way(manuscript, page, :after) == any at in 0..15 { reach.to_end[at][page] }
 
   prove manuscript.puzzle().is_passage(15, [page]) == manuscript.pages[page].is_ending
+
   prove every way: List<Int> {
     if way.size >= 2 and manuscript.is_passage(16 - way.size, way) and way[0] == page {
       has_way_from(manuscript.puzzle(), 16 - way.size, page) and reach.to_end[16 - way.size][page]
@@ -46,8 +49,8 @@ proof fn lone_pages_are_cut_off(manuscript: Manuscript, page: Int) {
       manuscript.pages[page].is_opening and manuscript.can_follow(page, page)
     }
   } by {
+    // It ends with the page, so it began with it.
     keeps_to_itself(manuscript, page, 0, way, way.size - 1)
-    keeps_to_itself(manuscript, page, 0, way, 1)
   }
 
   prove every way: List<Int> {
@@ -56,7 +59,6 @@ proof fn lone_pages_are_cut_off(manuscript: Manuscript, page: Int) {
     }
   } by {
     keeps_to_itself(manuscript, page, 16 - way.size, way, way.size - 1)
-    keeps_to_itself(manuscript, page, 16 - way.size, way, 1)
   }
 
   repeated = List.filled(16, page)
@@ -69,9 +71,5 @@ proof fn keeps_to_itself(manuscript: Manuscript, page: Int, first: Int, way: [In
   decreases at
   claim (way[at] == page) == (way[0] == page)
 
-  if at > 0 {
-    keeps_to_itself(manuscript, page, first, way, at - 1)
-    prove not is_neighbor(manuscript, page, way[at - 1], :before)
-    prove not is_neighbor(manuscript, page, way[at], :after)
-  }
+  if at > 0 { keeps_to_itself(manuscript, page, first, way, at - 1) }
 }
