@@ -6,10 +6,11 @@ after another on a celesta and plucked strings that it synthesizes.
 
 It's written in Stet, whose pages are experimental. It has only been tried in Chromium.
 
-    stet run --watch    # serves it on port 8080
-    stet prove          # proves its claims
-    stet test           # runs its tests, a few of which need Chromium
-    stet release        # writes the site to site/dist
+    stet run --watch     # serves it on port 8080
+    stet prove           # proves its claims
+    stet test            # runs its tests, a few of which need Chromium
+    stet test --scripts  # also records the synthesizer, which needs Python 3.10 too
+    stet release         # writes the site to site/dist
 
 ## Using it
 
@@ -38,6 +39,10 @@ It's written in Stet, whose pages are experimental. It has only been tried in Ch
   and opening a page break it off too. A pause parts each waltz from the next, so that isn't a join.
 - Everything is in A minor, and a bar's chord supplies its sharps and flats. A bar has at least one
   note, and a book has at most 64 pages.
+- Each page has a name of its own, of 1 to 20 characters, where an emoji may count as two or more.
+  The editor refuses any other. In a link or a saved book, a bad name is trimmed, cut, numbered or
+  replaced as the book opens, without a notice, so that no page is lost.
+- Spiral counts F to B° as a fifth, as the key's own circle of fifths does.
 
 ## What's proved
 
@@ -50,26 +55,57 @@ These hold for any book, in every call that returns.
 - **The count is exact.** It's what trying every order of sixteen pages would give.
 - **A shuffle never moves a bookmarked page,** and no other waltz comes nearer to the dial's number
   of changes, apart from changing nothing when some were wanted.
-- **Each bar that's cued may follow the one just heard,** by the rules as they are at that moment,
-  even if the book was edited in mid-waltz. The first is an opening and the sixteenth an ending.
+- **Each bar that's cued may follow the one just heard,** by the rules of the book that it's cued
+  from, even if that was edited in mid-waltz. A page only follows itself if that's allowed. The
+  first is an opening and the sixteenth an ending.
+- **A waltz only starts over if it has to.** Its next bar is cued whenever the bars heard so far are
+  how the book's waltz begins.
+- **During a waltz, the player gives the synthesizer only what's cued,** and takes the waltz to be
+  finished just when it has played sixteen bars. This assumes that Stet's runtime doesn't play a bar
+  from inside the player's own call.
 - **A page is found to be unusable just when no waltz has it,** with the bookmarks left out.
+- **A wallflower's lacks are the right kind, on the right side.** A side is at fault if no passage
+  leads that way to a waltz's first or last bar. An opening needs none before it and an ending none
+  after it, but a page with both tags needs one or the other. On such a side it lacks a neighbor if
+  no other page joins it there, and otherwise a way through. With neither side at fault, it lacks a
+  way of another length. A wallflower that no other page joins always lacks a neighbor.
+- **The chords and notes that it asks for are exact.** A bar joins it on that side just when it has
+  one of those chords and its nearer note is in that range. Some bar joins with each of the chords,
+  and at each end of the range.
+- **An open book has no blank, long or repeated name,** wherever it came from. Mending names leaves
+  the good ones, the bars, the tags, the rules and the bookmarks as they were.
+- **An edit changes only what it's about.** A draft replaces the page that was opened, or else is
+  added, and is accepted just when there's room and its name is good and free. Setting a bookmark
+  leaves the others, and so does tearing out a page, apart from its own.
+
+The proofs stop at these values. Apart from the player's, none is about the handlers or the views,
+so it's only tested that those pass in the current book and dial, and show what comes back.
+
+## What's checked as it runs
+
+A link or a saved book is refused if it has a silent bar, a note or a leap that's out of range, a
+bookmark on no page, or over 64 pages.
 
 ## What's only tested
 
-- The tables that the rules stand on: each note's pitch, and which chords each chord rule allows.
-- That the player plays what's cued, gets to the end, and goes on to the next waltz.
-- Which lack a wallflower is given, its wording, and conjuring.
-- All that the page draws and does, including the count's digits, the notation, the editor, undo,
-  saving, two tabs at once, links and MIDI.
-
-The tests hear which bars the synthesizer is given, and check that it runs without an error. They
-don't check how it sounds.
+- The tables that the rules stand on: each note's pitch and name, each chord's notes, and Courtly's
+  moves. Every row is read back, as is every row of the other three chord rules, which are also
+  proved to be as they're described, given the chords' notes.
+- That the player keeps time, and goes on to the next waltz.
+- A lack's wording, and conjuring.
+- That a bad name can always be mended without a panic, and what it becomes.
+- All that the page draws and does, including the count's digits, the notation, the editor's
+  controls, undo, saving, two tabs at once, links and MIDI.
+- The sound. test/listen.py runs the built page with its audio rendered to samples, and checks each
+  note's pitch and eighth in a waltz that has all ten chords. It also checks Stop, suspended audio,
+  clipping, the quiver, the rustle and the chime. It can't tell whether any of that is pleasant, and
+  uses no real audio device.
 
 ## The code
 
 | In site/src | |
 |-|-|
-| music/ | Chords, bars and joins, and their notation, arrangement and MIDI |
+| music/ | Chords, bars, joins and edges, and their notation, arrangement and MIDI |
 | orders/ | Counting and shuffling, with the music left out, and most of the proofs |
 | book/ | The book's rules. Start at `is_waltz` in manuscript.stet, and then read book.stet |
 | state/ | The vars, and the player |
