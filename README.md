@@ -84,7 +84,8 @@ so it's only tested that those pass in the current book and dial, and show what 
 ## What's checked as it runs
 
 A link or a saved book is refused if it has a silent bar, a note or a leap that's out of range, a
-bookmark on no page, or over 64 pages.
+bookmark on no page, or over 64 pages. Each name that the book makes up is checked to be good and
+free on every call, and the proof about names rests on that check.
 
 ## What's only tested
 
