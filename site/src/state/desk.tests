@@ -1,10 +1,39 @@
 // Nothing that the composer has made may be lost without a word.
-import test_tabs
+import test_tabs { BrowserTab, css }
 import ../book/samples { triangle }
 import ../sound/band { Band }
-import ../visits { Silence, open_with }
+import ../visits { Silence, open_with, place }
 
 with test_tabs, Band = Silence {}
+
+type Edit = add_page | tag_page | tear_out | bookmark | set_leap | set_rule
+
+// Each of these can be made in any book whose second page isn't an ending.
+fn make(tab: BrowserTab, change: Edit) {
+  second = "Rewrite {tab.texts(css(".usable .name"))[1]}"
+  match change {
+    :add_page => press_all(tab, ["Write a page", "Keep this page"])
+    :tag_page => press_all(tab, [second, "Ending", "Keep this page"])
+    :tear_out => press_all(tab, [second, "Tear out"])
+    :bookmark => tab.click(place(2))
+    :set_leap => tab.type("Widest leap", "9")
+    :set_rule => tab.click("A page may follow itself")
+  }
+}
+
+fn press_all(tab: BrowserTab, labels: [Text]) {
+  for label in labels { tab.click(label) }
+}
+
+// The pages, bookmarks and rules that a tab shows.
+fn work_in(tab: BrowserTab) -> (List<Text>, List<Text>, Text, Bool) {
+  (
+    tab.texts(css("#pages .leaf")),
+    tab.texts(css("#waltz [aria-pressed=true] .name")),
+    tab.value("Widest leap"),
+    tab.is_checked("A page may follow itself"),
+  )
+}
 
 test "the browser asks before a half-written page is left" {
   tab = open_with(triangle())
@@ -21,4 +50,31 @@ test "the browser asks before a book that couldn't be saved is left" {
   tab.click("Keep this page")
   tab.reload()
   expect tab.browser_messages() == ["Leave site?"]
+}
+
+test "a reload asks first just when it would lose an edit" {
+  tab = open_with(triangle())
+  tab.set_storage_full(each(false, true))
+  make(tab, each(Edit.all))
+  work = work_in(tab)
+  tab.reload()
+  expect tab.browser_messages().has("Leave site?") == (work_in(tab) != work)
+}
+
+type Stroke = nothing | name | note | chord | tag
+
+test "a reload asks first just when it would lose something written in the editor" {
+  tab = open_with(triangle())
+  tab.click(each("Rewrite Dawn", "Write a page"))
+  stroke = each(Stroke.all)
+  match stroke {
+    :nothing => {}
+    :name => tab.type("Name", "Daybreak")
+    :note => tab.click("E5 on beat 3")
+    :chord => tab.click("E7")
+    :tag => tab.click("Ending")
+  }
+
+  tab.reload()
+  expect tab.browser_messages().has("Leave site?") == (stroke != :nothing)
 }
