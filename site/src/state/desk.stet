@@ -27,6 +27,7 @@ pub var shuffles = 0
 pub var history = undo.History<Book>.new(max_steps: 200)
 var is_sliding = false
 
+pub live is_unsaved = @saved.has_failed
 pub live manuscript = @open_book.manuscript
 pub live waltz = @open_book.pages_in_order()
 pub live count = @manuscript.count_waltzes()

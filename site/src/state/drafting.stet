@@ -1,4 +1,5 @@
 // The page that's being written. The book doesn't change until it's kept.
+import router
 import widgets/dialog
 import ../book/conjuring { conjure_neighbor }
 import ../book/drafts { Draft }
@@ -10,6 +11,14 @@ import ./desk
 import ./player
 
 pub var current: Draft? = none
+
+live has_changes = @current is some(draft) and draft.page != draft.original
+
+task guard_unsaved_work {
+  run while @has_changes or desk.is_unsaved
+
+  await router.ask_before_leaving("Leave without saving?")
+}
 
 pub fn open_page(page: Page, is_new: Bool = false) {
   player.stop()
@@ -45,8 +54,7 @@ pub fn tear_out() {
 pub action abandon() {
   skip if running
 
-  draft = @current else return
-  if draft.page == draft.original
+  if not @has_changes
       or await dialog.confirm("Discard your changes?", accept: "Discard", decline: "Keep writing") {
     @current = none
   }
