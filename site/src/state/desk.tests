@@ -1,8 +1,8 @@
 // Nothing that the composer has made may be lost without a word.
-import test_tabs { BrowserTab, css }
+import test_tabs { BrowserTab, css, open_tab }
 import ../book/samples { triangle }
 import ../sound/band { Band }
-import ../visits { Silence, open_with, place }
+import ../visits { Silence, open_with, pages_in, place }
 
 with test_tabs, Band = Silence {}
 
@@ -77,4 +77,14 @@ test "a reload asks first just when it would lose something written in the edito
 
   tab.reload()
   expect tab.browser_messages().has("Leave site?") == (stroke != :nothing)
+}
+
+test "a tab whose save failed doesn't then save over a page that another tab wrote" {
+  (first, second) = (open_with(triangle()), open_tab("/"))
+  first.set_storage_full(true)
+  first.click(place(1))
+  first.set_storage_full(false)
+  make(second, :add_page)
+  first.click(place(2))
+  expect pages_in(second) == ["Dawn", "Noon", "Dusk", "Bramble"]
 }
