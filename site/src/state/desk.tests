@@ -1,6 +1,7 @@
 // Nothing that the composer has made may be lost without a word.
+import json
 import test_tabs { BrowserTab, css, open_tab }
-import ../book/samples { triangle }
+import ../book/samples { plain, triangle }
 import ../sound/band { Band }
 import ../visits { Silence, open_with, pages_in, place }
 
@@ -87,4 +88,32 @@ test "a tab whose save failed doesn't then save over a page that another tab wro
   make(second, :add_page)
   first.click(place(2))
   expect pages_in(second) == ["Dawn", "Noon", "Dusk", "Bramble"]
+}
+
+test "no edit erases a book that this tab hasn't heard of, and it can then be made again" {
+  tab = open_with(triangle())
+  theirs = json.encode(triangle().with_page(3, plain("Owl", "A.....")))
+  tab.store(:local, "manuscript", theirs, is_heard: false)
+  change = each(Edit.all)
+  make(tab, change)
+  expect tab.stored(:local, "manuscript") == theirs and pages_in(tab).has("Owl")
+  expect tab.is_visible("Another tab had changed the book, so nothing was done. Try again.")
+
+  // What was written in the editor is still there.
+  work = work_in(tab)
+  if change is :add_page | :tag_page { tab.click("Keep this page") } else { make(tab, change) }
+  tab.reload()
+  expect work_in(tab) != work and pages_in(tab).has("Owl")
+}
+
+test "nor does Undo or Redo erase one" {
+  tab = open_with(triangle())
+  make(tab, :set_rule)
+  make(tab, :bookmark)
+  tab.click("Undo")
+  theirs = json.encode(triangle().with_page(3, plain("Owl", "A.....")))
+  tab.store(:local, "manuscript", theirs, is_heard: false)
+  tab.click(each("Undo", "Redo"))
+  expect tab.stored(:local, "manuscript") == theirs and pages_in(tab).has("Owl")
+  expect tab.is_disabled("Undo") and tab.is_disabled("Redo")
 }
