@@ -2,6 +2,7 @@
 import storage
 import extra/undo
 import widgets/dialog
+import widgets/toasts
 import ../book/book { Book }
 import ../book/lacks { lacks_of }
 import ../book/manuscript { Manuscript, Position, all_positions, bars_in_waltz }
@@ -55,12 +56,16 @@ pub fn toggle_bookmark(at: Position) {
 pub fn set_leap(leap: Leap) {
   if not @is_sliding { @history.record(@open_book) }
   revision = Manuscript { ..@manuscript, rules: Rules { ..@manuscript.rules, leap } }
-  adopt(@open_book.revised(revision, new_seed()))
-  @is_sliding = true
+  @is_sliding = adopt(@open_book.revised(revision, new_seed()))
 }
 
 pub fn set_rules(rules: Rules) { revise(Manuscript { ..@manuscript, rules }) }
-pub fn revise(revision: Manuscript) { make_edit(@open_book.revised(revision, new_seed())) }
+
+// Returns false, and leaves the edit unmade, if another tab turns out to have changed the book.
+pub fn revise(revision: Manuscript) -> ignorable Bool {
+  make_edit(@open_book.revised(revision, new_seed()))
+}
+
 pub fn tear_out(page: Int) { make_edit(@open_book.without_page(page, new_seed())) }
 
 // Puts another book on the desk, but asks first if this one has any of the composer's own pages.
@@ -85,18 +90,34 @@ pub fn redo_edit() {
   if @history.redo(edit restored) { adopt(restored) }
 }
 
-fn make_edit(take edited: Book) {
-  if edited == @open_book { return }
+fn make_edit(take edited: Book) -> ignorable Bool {
+  if edited == @open_book { return true }
   @history.record(@open_book)
   adopt(edited)
 }
 
-fn adopt(take edited: Book) {
+fn adopt(take edited: Book) -> ignorable Bool {
+  if not save(edited.manuscript) {
+    follow_other_tab()
+    toasts.show("Another tab had changed the book, so nothing was done. Try again.", kind: :warning)
+    return false
+  }
+
   if edited.waltz != @open_book.waltz { @last_shuffle = none }
   @open_book = edited
   @is_sliding = false
-  @saved.set(@manuscript)
   @saved_order.set(@open_book.positions())
+  true
+}
+
+// Returns false in place of saving over a manuscript that this tab hasn't heard of.
+fn save(revision: Manuscript) -> Bool {
+  known = copy @saved.value
+  @saved.change(it => {
+    if it != known { return false }
+    it = copy revision
+    true
+  })
 }
 
 // The history goes, or Undo would erase the other tab's work.

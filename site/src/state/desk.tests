@@ -117,3 +117,14 @@ test "nor does Undo or Redo erase one" {
   expect tab.stored(:local, "manuscript") == theirs and pages_in(tab).has("Owl")
   expect tab.is_disabled("Undo") and tab.is_disabled("Redo")
 }
+
+test "edits go on while storage is full, and the first that fits saves them all" {
+  tab = open_with(triangle())
+  tab.set_storage_full(true)
+  for change in [Edit.add_page, :add_page, :bookmark] { make(tab, change) }
+  tab.set_storage_full(false)
+  make(tab, :set_rule)
+  work = work_in(tab)
+  tab.reload()
+  expect work_in(tab) == work and pages_in(tab).size == 5 and tab.browser_messages() == []
+}

@@ -41,8 +41,7 @@ pub fn rewrite(take page: Page) {
 pub fn keep() {
   draft = @current else return
   :kept(revision) = draft.kept_in(desk.manuscript) else return
-  desk.revise(revision)
-  @current = none
+  if desk.revise(revision) { @current = none }
 }
 
 pub fn tear_out() {
