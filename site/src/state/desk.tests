@@ -1,6 +1,7 @@
 // Nothing that the composer has made may be lost without a word.
 import json
-import test_tabs { BrowserTab, css, open_tab }
+import test_tabs { BrowserTab, css, open_tab, wait }
+import ../book/links { pack }
 import ../book/samples { plain, triangle }
 import ../sound/band { Band }
 import ../visits { Silence, open_with, pages_in, place }
@@ -127,4 +128,11 @@ test "edits go on while storage is full, and the first that fits saves them all"
   work = work_in(tab)
   tab.reload()
   expect work_in(tab) == work and pages_in(tab).size == 5 and tab.browser_messages() == []
+}
+
+test "a link doesn't take a composer's bookmarks without asking" {
+  tab = open_with(starter.with_bookmark(0, 1).with_bookmark(1, 5))
+  tab.visit("/#book={pack(Book.fresh(triangle(), 1))}")
+  wait(1s)
+  expect tab.is_visible("waltzes with your 2 bookmarks")
 }
