@@ -136,3 +136,18 @@ test "a link doesn't take a composer's bookmarks without asking" {
   wait(1s)
   expect tab.is_visible("waltzes with your 2 bookmarks")
 }
+
+test "after an edit of any kind, another book only comes in if the composer agrees" {
+  tab = open_with(starter)
+  make(tab, each(Edit.all))
+  work = work_in(tab)
+  if each(true, false) {
+    tab.visit("/#book={pack(Book.fresh(triangle(), 1))}")
+    wait(1s)
+  } else {
+    press_all(tab, ["Book", each("Start a blank book", "Bring back the first book")])
+  }
+
+  tab.click("Cancel")
+  expect work_in(tab) == work
+}
