@@ -68,13 +68,13 @@ pub fn revise(revision: Manuscript) -> ignorable Bool {
 
 pub fn tear_out(page: Int) { make_edit(@open_book.without_page(page, new_seed())) }
 
-// Puts another book on the desk, but asks first if this one has any of the composer's own pages.
+// Puts another book on the desk, but asks first if that would replace any of the composer's work.
 pub fn offer(other: Book, question: Str) {
-  is_written_in = @manuscript.pages.any(
-    page => not starter.pages.has(page) and not other.manuscript.pages.has(page)
-  )
-  detail = "This replaces your pages. Undo brings them back, but only until you leave or reload."
-  if not is_written_in
+  is_spare = @manuscript == starter or @manuscript == Manuscript {}
+  detail = "This replaces your pages, rules and bookmarks. Undo brings them back, but only until "
+    + "you leave, reload or edit the book in another tab."
+  if is_spare
+      or @manuscript == other.manuscript
       or await dialog.confirm(question, detail: detail, accept: "Replace my book") {
     make_edit(other)
   }
