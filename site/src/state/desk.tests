@@ -151,3 +151,13 @@ test "after an edit of any kind, another book only comes in if the composer agre
   tab.click("Cancel")
   expect work_in(tab) == work
 }
+
+const unreadable_notice = "Your saved book couldn't be read, so this is the first book again."
+
+test "the composer is told that their saved book couldn't be read" {
+  tab = open_with(triangle())
+  expect not tab.has_text(css("body"), unreadable_notice)
+  tab.store(:local, "manuscript", json.encode(triangle())[..200], is_heard: false)
+  tab.reload()
+  expect tab.has_text(css("body"), unreadable_notice)
+}
