@@ -161,3 +161,22 @@ test "the composer is told that their saved book couldn't be read" {
   tab.reload()
   expect tab.has_text(css("body"), unreadable_notice)
 }
+
+test "however and whenever a saved book is damaged, the page says so and keeps its text" {
+  (part, by) = each(
+    (`{"pages"`, `"pages"`),
+    (`"melody":[5,`, `"melody":[null,`),
+    (`"a_minor"`, `"a_major"`),
+    (`"leap":4`, `"leap":22`),
+    (`"bookmarks":[null,`, `"bookmarks":[3,`),
+  )
+  damaged = json.encode(triangle()).replace_first(part, by)
+  tab = open_with(triangle())
+  is_heard = each(true, false)
+  tab.store(:local, "manuscript", damaged, is_heard: is_heard)
+  if not is_heard { tab.reload() }
+  wait(1m)
+  expect tab.has_text(css("body"), unreadable_notice)
+  make(tab, :bookmark)
+  expect tab.stored(:local, "manuscript.unread") == damaged
+}
