@@ -36,6 +36,17 @@ pub live unmarked = @manuscript.without_bookmarks()
 pub live unmarked_count = @unmarked.count_waltzes()
 pub live lacks = lacks_of(@unmarked)
 
+task report_unreadable_book {
+  run while @saved.is_unreadable
+
+  toasts.show(
+    "Your saved book couldn't be read, so this is the first book again. "
+      + "The damaged one is still in this browser's storage.",
+    kind: :error,
+    duration: 0s,
+  )
+}
+
 pub fn shuffle() {
   if @waltz.is_empty() { return }
   before = @open_book.positions()
