@@ -1,6 +1,6 @@
 import test_tabs { BrowserTab, css, open_tab, wait }
 import ../book/manuscript { Manuscript }
-import ../book/samples { triangle }
+import ../book/samples { plain, triangle }
 import ../book/starter { starter }
 import ../music/bars { Bar }
 import ../music/joins { Rules }
@@ -98,4 +98,17 @@ test "the tempo and the dial are heard from the next bar" {
   wait(2.5s)
   manners = Band.play.calls.map(call => (call.args.manner.length, call.args.manner.tremble))
   expect manners == [(1s, 0.0), (2s, 0.5)]
+}
+
+test "a waltz plays on when another tab tears out a page that isn't in it" {
+  stray = plain("Stray", "a.....")
+  first = open_with(Manuscript { pages: [stray] + triangle().pages })
+  waltz = waltz_in(first)
+  start_playing(first)
+  wait(2.5s)
+  second = open_tab("/")
+  second.click("Rewrite Stray")
+  second.click("Tear out")
+  wait(13s)
+  expect waltz_in(first) == waltz and bars_heard() == bars_named(waltz)
 }
