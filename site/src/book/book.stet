@@ -85,7 +85,21 @@ pub fn Book.revised(self, manuscript: Manuscript, seed: Int) -> Book {
   claim identical(result.manuscript, with_good_names(manuscript))
   claim result.is_nearest(@positions(), 0)
 
+  // If the same pages in the same order are still a waltz, it stays, whatever their indexes are
+  // now.
+  claim every order: List<Int> {
+    if result.manuscript.is_waltz(order) and @is_open_at(result.manuscript, order) {
+      result.waltz == order
+    }
+  }
+
   Book(manuscript, @positions(), 0, seed)
+}
+
+spec fn Book.is_open_at(self, other: Manuscript, order: [Int]) -> Bool {
+  require other.is_waltz(order)
+
+  @waltz is some(own) and every at in 0..16 { other.pages[order[at]] == @manuscript.pages[own[at]] }
 }
 
 pub fn Book.without_page(self, torn: Int, seed: Int) -> Book {
