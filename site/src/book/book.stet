@@ -1,7 +1,7 @@
 // A manuscript together with the waltz that it's open at.
-import ../orders/changes { changes_from }
+import ../orders/changes { changes_from, no_changes_means_same }
 import ../orders/shuffling { miss, shuffled }
-import ./manuscript { Manuscript, Page, bars_in_waltz, renumbered }
+import ./manuscript { Manuscript, Page, bars_in_waltz }
 import ./names { are_well_named, with_good_names }
 import ./taste { Taste }
 
@@ -83,7 +83,7 @@ pub fn Book.shuffle(edit self, nervousness: Nervousness, seed: Int) {
 // The book after an edit, which moves as few of the waltz's pages as it can.
 pub fn Book.revised(self, manuscript: Manuscript, seed: Int) -> Book {
   claim identical(result.manuscript, with_good_names(manuscript))
-  claim result.is_nearest(@positions(), 0)
+  claim result.is_nearest(@positions_in(result.manuscript), 0)
 
   // If the same pages in the same order are still a waltz, it stays, whatever their indexes are
   // now.
@@ -91,20 +91,30 @@ pub fn Book.revised(self, manuscript: Manuscript, seed: Int) -> Book {
     if result.manuscript.is_waltz(order) and @is_open_at(result.manuscript, order) {
       result.waltz == order
     }
+  } by {
+    if result.manuscript.is_waltz(order) and result.waltz is some(found) {
+      no_changes_means_same(@positions_in(result.manuscript), order, 0)
+      no_changes_means_same(@positions_in(result.manuscript), found, 0)
+    }
   }
 
-  Book(manuscript, @positions(), 0, seed)
+  revision = with_good_names(manuscript)
+  Book(revision, @positions_in(revision), 0, seed)
+}
+
+// The index that each of the waltz's pages has in a revision, unless it's been torn out.
+fn Book.positions_in(self, revision: Manuscript) -> List<Int?> {
+  claim result.size == 16
+  claim if @waltz is some(order) {
+    every at in 0..16 { result[at] == @manuscript.index_in(revision, order[at]) }
+  }
+
+  order = @waltz else return List.filled(bars_in_waltz, none)
+  order.map(page => @manuscript.index_in(revision, page))
 }
 
 spec fn Book.is_open_at(self, other: Manuscript, order: [Int]) -> Bool {
   require other.is_waltz(order)
 
   @waltz is some(own) and every at in 0..16 { other.pages[order[at]] == @manuscript.pages[own[at]] }
-}
-
-pub fn Book.without_page(self, torn: Int, seed: Int) -> Book {
-  require 0 <= torn < @manuscript.pages.size
-  claim identical(result.manuscript, @manuscript.without_page(torn))
-
-  Book(@manuscript.without_page(torn), @positions().map(page => renumbered(page, torn)), 0, seed)
 }

@@ -38,5 +38,9 @@ test "an edit that leaves the waltz lawful doesn't move it" {
   expect book.revised(Manuscript { ..starter, rules: Rules { leap: 9 } }, 6).waltz == book.waltz
 
   unused = starter.pages.find_where(page => not book.pages_in_order().has(page)) else panic("none")
-  expect book.without_page(unused, 7).pages_in_order() == book.pages_in_order()
+  expect book.revised(starter.without_page(unused), 7).pages_in_order() == book.pages_in_order()
+
+  used = book.positions()[5] else panic("no waltz")
+  renamed = starter.with_page(used, Page { ..starter.pages[used], name: "Renamed" })
+  expect book.revised(renamed, 8).waltz == book.waltz
 }

@@ -5,6 +5,7 @@ import ../music/bars { Bar }
 import ../music/joins { Rules }
 import ../orders/counting { count_solutions, solutions_from }
 import ../orders/puzzle { Puzzle }
+import ./names { are_well_named }
 
 pub const bars_in_waltz = 16
 
@@ -122,6 +123,7 @@ pub fn Manuscript.with_page(self, index: Int, page: Page) -> Manuscript {
 pub fn Manuscript.without_page(self, torn: Int) -> Manuscript {
   require 0 <= torn < @pages.size
   claim result.pages == @pages[..torn] + @pages[torn + 1..] and result.rules == @rules
+  claim if are_well_named(@pages) { are_well_named(result.pages) }
 
   // Every other bookmark still holds the same page, though its index may have changed.
   claim every at in 0..16 {
@@ -138,7 +140,22 @@ pub fn Manuscript.without_page(self, torn: Int) -> Manuscript {
 }
 
 // What a page's index becomes once the page at `torn` has gone.
-pub fn renumbered(page: Int?, torn: Int) -> Int? {
+fn renumbered(page: Int?, torn: Int) -> Int? {
   index = try page
   if index == torn { none } else if index > torn { index - 1 } else { index }
+}
+
+// Where one of these pages is in a revision. It's known by its name, or by its place if it was
+// renamed.
+pub fn Manuscript.index_in(self, revision: Manuscript, page: Int) -> Int? {
+  require 0 <= page < @pages.size
+  claim every index, other in revision.pages {
+    if are_well_named(revision.pages) and other.name == @pages[page].name { result == index }
+  }
+
+  if revision.pages.find_where(other => other.name == @pages[page].name) is some(index) {
+    return index
+  }
+
+  if revision.pages.size == @pages.size { page } else { none }
 }

@@ -12,6 +12,15 @@ pub spec fn changes_from(previous: [Int?], order: [Int], at: Int) -> Int {
   changes_from(previous, order, at + 1) + if previous[at] == order[at] { 0 } else { 1 }
 }
 
+pub proof fn no_changes_means_same(previous: [Int?], order: [Int], at: Int) {
+  require previous.size == order.size and 0 <= at <= order.size
+  decreases order.size - at
+  claim (changes_from(previous, order, at) == 0)
+    == every later in at..order.size { previous[later] == order[later] }
+
+  if at < order.size { no_changes_means_same(previous, order, at + 1) }
+}
+
 // Whether an order can have `page` at `at`, and make just this many changes from there to the end.
 pub spec fn can_finish(puzzle: Puzzle, previous: [Int?], at: Int, page: Int, changes: Int) -> Bool {
   require previous.size == puzzle.length
