@@ -85,6 +85,14 @@ test "a draft is kept in the right place after another tab tears out a page" {
   expect first.texts(css("#pages .name")).join(" ") == left
 }
 
+test "Tear out isn't offered once another tab has rewritten the page" {
+  (first, second) = (open_with(triangle()), open_tab("/"))
+  first.click("Rewrite Noon")
+  expect first.is_visible("Tear out")
+  for label in ["Rewrite Noon", "Opening", "Keep this page"] { second.click(label) }
+  expect not first.is_visible("Tear out")
+}
+
 test "a full book is counted exactly, and takes no more pages" {
   var manuscript = triangle()
   for index in 3..most_pages {
