@@ -180,3 +180,17 @@ test "however and whenever a saved book is damaged, the page says so and keeps i
   make(tab, :bookmark)
   expect tab.stored(:local, "manuscript.unread") == damaged
 }
+
+test "whatever another tab has done, Tear out is only offered if it takes the page that was opened" {
+  (first, second) = (open_with(triangle()), open_tab("/"))
+  first.click("Rewrite Noon")
+  change = each(Edit.all)
+  make(second, change)
+  if change is :tag_page | :tear_out {
+    expect not first.is_visible("Tear out")
+  } else {
+    others = pages_in(second).filter(name => name != "Noon")
+    first.click("Tear out")
+    expect pages_in(second) == others
+  }
+}
