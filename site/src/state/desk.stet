@@ -77,8 +77,6 @@ pub fn revise(revision: Manuscript) -> ignorable Bool {
   make_edit(@open_book.revised(revision, new_seed()))
 }
 
-pub fn tear_out(page: Int) { revise(@manuscript.without_page(page)) }
-
 // Puts another book on the desk, but asks first if that would replace any of the composer's work.
 pub fn offer(other: Book, question: Str) {
   is_spare = @manuscript == starter or @manuscript == Manuscript {}

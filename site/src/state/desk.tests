@@ -100,9 +100,14 @@ test "no edit erases a book that this tab hasn't heard of, and it can then be ma
   expect tab.stored(:local, "manuscript") == theirs and pages_in(tab).has("Owl")
   expect tab.is_visible("Another tab had changed the book, so nothing was done. Try again.")
 
-  // What was written in the editor is still there.
+  // The editor is still open, with what was written in it.
   work = work_in(tab)
-  if change is :add_page | :tag_page { tab.click("Keep this page") } else { make(tab, change) }
+  match change {
+    :add_page | :tag_page => tab.click("Keep this page")
+    :tear_out => tab.click("Tear out")
+    else => make(tab, change)
+  }
+
   tab.reload()
   expect work_in(tab) != work and pages_in(tab).has("Owl")
 }

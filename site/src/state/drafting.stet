@@ -46,8 +46,7 @@ pub fn keep() {
 
 pub fn tear_out() {
   index = @current?.index_in(desk.manuscript) else return
-  if index < desk.manuscript.pages.size { desk.tear_out(index) }
-  @current = none
+  if desk.revise(desk.manuscript.without_page(index)) { @current = none }
 }
 
 pub action abandon() {

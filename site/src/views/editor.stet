@@ -27,7 +27,7 @@ pub view Editor(draft: Draft) {
       </div>
       <div class="particulars"><Fields page={page}/><Outlook draft={draft}/></div>
       <footer>
-        if not draft.is_new {
+        if draft.index_in(desk.manuscript) < desk.manuscript.pages.size {
           <button type="button" class="ghost tear" on.click={drafting.tear_out()}>
             <Icon name={icons.scissors}/>"Tear out"
           </button>
