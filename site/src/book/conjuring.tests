@@ -8,6 +8,21 @@ fn is_rescued(manuscript: Manuscript, page: Int, side: Side, seed: Int) -> Bool 
   lacks_of(manuscript.with_page(manuscript.pages.size, neighbor))[page].is_empty()
 }
 
+// Keeps each conjured page, taking the offered sides in turn, for at most this many pages.
+fn is_rescued_within(most: Int, manuscript: Manuscript, page: Int) -> Bool {
+  var grown = manuscript
+  for press in 0..most {
+    sides = lacks_of(grown)[page].flat_map(lack => lack.sides())
+    if sides.is_empty() { break }
+    grown = grown.with_page(
+      grown.pages.size,
+      conjure_neighbor(grown, page, sides[press % sides.size], press),
+    )
+  }
+
+  lacks_of(grown)[page].is_empty()
+}
+
 test "one conjured page brings each of the starter's wallflowers into a waltz" {
   seed = each(0..4)
   expect is_rescued(starter, 20, :after, seed) and is_rescued(starter, 21, :before, seed)
@@ -23,4 +38,9 @@ test "a conjured page always joins the one that lacked it" (rules: Rules, page: 
   neighbor = conjure_neighbor(Manuscript { pages: [page], rules }, 0, side, 1)
   (from, to) = if side == :before { (neighbor, page) } else { (page, neighbor) }
   expect rules.can_join(from.bar, to.bar)
+}
+
+// Under Spiral, every way from the first book's openings through Nettle to its endings is too long.
+test "conjuring brings in a page that's too far from the openings and the endings" {
+  expect is_rescued_within(8, Manuscript { ..starter, rules: Rules { harmony: :spiral } }, 16)
 }
