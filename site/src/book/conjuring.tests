@@ -1,4 +1,4 @@
-import ../music/joins { Rules }
+import ../music/joins { Harmony, Rules }
 import ./lacks { lacks_of }
 import ./samples { triangle }
 import ./starter { starter }
@@ -42,5 +42,27 @@ test "a conjured page always joins the one that lacked it" (rules: Rules, page: 
 
 // Under Spiral, every way from the first book's openings through Nettle to its endings is too long.
 test "conjuring brings in a page that's too far from the openings and the endings" {
-  expect is_rescued_within(8, Manuscript { ..starter, rules: Rules { harmony: :spiral } }, 16)
+  expect is_rescued_within(5, Manuscript { ..starter, rules: Rules { harmony: :spiral } }, 16)
+}
+
+// Tight rules and few tags make for ways that are far too short or far too long.
+fn random_book(seed: u32) -> Manuscript {
+  var rng = random.new(seed)
+  pages = List.filled_by(rng.between(1, 24), index => Page {
+    name: "{index}",
+    bar: Bar {
+      chord: Chord.all[rng.below(Chord.all.size)],
+      melody: [rng.below(13), none, none, none, rng.below(13), none],
+    },
+    is_opening: rng.chance(0.1),
+    is_ending: rng.chance(0.1),
+  })
+
+  harmony = Harmony.all[rng.below(Harmony.all.size)]
+  Manuscript { pages, rules: Rules { leap: rng.below(5), harmony, may_repeat: rng.chance(0.2) } }
+}
+
+test "five conjured pages are enough for any wallflower" (seed: u32) {
+  manuscript = random_book(seed)
+  for page in 0..manuscript.pages.size { expect is_rescued_within(5, manuscript, page) }
 }
