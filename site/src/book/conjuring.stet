@@ -6,7 +6,7 @@ import ../music/chords { Chord }
 import ../music/edges { Side, fits_beside, fitting_edges }
 import ../orders/reach { Reach, reach_of }
 import ./lacks { leads_out }
-import ./manuscript { Manuscript, Page, all_positions }
+import ./manuscript { Manuscript, Page, all_positions, bars_in_waltz }
 import ./names { spare_name }
 
 const all_steps = List<Step>.filled_by(top_step + 1, step => step)
@@ -19,33 +19,45 @@ pub fn conjure_neighbor(manuscript: Manuscript, page: Int, side: Side, seed: Int
   })
 
   (bar, _) = scored.max_by(((_, score)) => score) else panic("some neighbor fits any bar")
+  name = spare_name(manuscript.pages)
+  if worth(manuscript, links, bar, side) > 0 { return Page { name, bar } }
 
-  // With nothing to lead on to, the new page has to be the opening or the ending itself.
-  is_outermost = worth(manuscript, links, bar, side) == 0
+  // With nothing useful to lead on to, the new page has to be the opening or the ending itself. It
+  // joins the page on both sides, so that the two can take turns for as many bars as are needed.
+  own = manuscript.pages[page].bar
   Page {
-    name: spare_name(manuscript.pages),
-    bar,
-    is_opening: is_outermost and side == :before,
-    is_ending: is_outermost and side == :after,
+    name,
+    bar: arch(own.chord, own.last_step(), own.first_step()),
+    is_opening: side == :before,
+    is_ending: side == :after,
   }
 }
 
 // A bar that the new page might join at its far edge, and what that would be worth.
 data Link { bar: Bar, worth: Int }
 
+// A link has to complete a waltz, or else give the page its first way out on that side.
 fn links_for(manuscript: Manuscript, page: Int, side: Side) -> List<Link> {
   reach = reach_of(manuscript.without_bookmarks().puzzle())
   var links = List<Link>()
   for index, other in manuscript.pages {
-    if not leads_out(reach, index, side) { continue }
     (first, third) = if side == :before { (Int(index), page) } else { (page, Int(index)) }
-    links.push(Link {
-      bar: other.bar,
-      worth: if is_one_bar_short(reach, first, third) { 2 } else { 1 },
-    })
+    if is_one_bar_short(reach, first, third) {
+      links.push(Link { bar: other.bar, worth: 2 })
+    } else if not leads_out(reach, page, side) and has_two_bars_to_spare(reach, index, side) {
+      links.push(Link { bar: other.bar, worth: 1 })
+    }
   }
 
   links
+}
+
+// Whether a page leads out on this side, with room on its other for two more bars.
+fn has_two_bars_to_spare(reach: Reach, page: Int, side: Side) -> Bool {
+  match side {
+    :before => reach.from_start[..bars_in_waltz - 2].any(row => row[page])
+    :after => reach.to_end[2..].any(row => row[page])
+  }
 }
 
 // Whether a bar between these two pages would complete a waltz.
