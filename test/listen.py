@@ -51,6 +51,13 @@ def perform(tab, nervousness=0, tempo=90):
     tab.click("Perform")
 
 
+def stall(tab, seconds):
+    """Stops the audio clock while the page's own goes on, as when headphones are slow to wake."""
+    tab.run("recorder.suspend()")
+    tab.wait(seconds)
+    tab.run("recorder.resume()")
+
+
 @functools.cache
 def tuning_fork(pitch):
     """A pure tone that lasts nearly an eighth, and fades in and out."""
@@ -133,6 +140,14 @@ class Synthesizer(unittest.TestCase):
             sound = tab.recording()
 
         self.assertEqual(heard(sound, 0.5 + LEAD), scored(4))
+
+    def test_a_bar_keeps_its_last_note_after_a_short_stall(self):
+        with open_tab(link(), seconds=5) as tab:
+            perform(tab)
+            tab.wait(2.1)
+            stall(tab, 0.3)
+            tab.wait(3)
+            self.assertEqual(heard(tab.recording(), LEAD + BAR), scored(1))
 
     def test_perform_wakes_sound_that_was_suspended(self):
         with open_tab(link(), seconds=7) as tab:
