@@ -149,6 +149,35 @@ class Synthesizer(unittest.TestCase):
             tab.wait(3)
             self.assertEqual(heard(tab.recording(), LEAD + BAR), scored(1))
 
+    def test_bars_are_whole_and_waltzes_apart_whenever_the_sound_stalls(self):
+        with open_tab(link(), seconds=37) as tab:
+            perform(tab)
+
+            # These come at the start, within a bar and across bar lines. Together they're longer
+            # than the pause between waltzes.
+            for after, seconds in [(0, 0.2), (2.5, 0.5), (2.4, 0.8), (2.1, 3), (19.5, 0.4)]:
+                tab.wait(after + 0.001)
+                stall(tab, seconds)
+            tab.wait(9)
+            sound = tab.recording()
+
+        for at, page in enumerate(WALTZ[:15]):
+            self.assertEqual(heard(sound, LEAD + at * BAR), scored(page), f"bar {at + 1}")
+        self.assertEqual(heard(sound, LEAD + 16 * BAR)[0], ". . . . . .")
+        self.assertEqual(heard(sound, LEAD + 17 * BAR), scored(0))
+
+    def test_bars_are_whole_once_a_long_stall_is_over(self):
+        for seconds in [7.7, 8.5, 9.3]:
+            with open_tab(link(), seconds=5) as tab:
+                perform(tab)
+                tab.wait(0.5)
+                stall(tab, seconds)
+                tab.wait(3)
+                sound = tab.recording()
+
+            bars = [heard(sound, 0.5 + LEAD + at * BAR) for at in range(2)]
+            self.assertEqual(bars, [scored(4), scored(5)], f"after {seconds} s")
+
     def test_perform_wakes_sound_that_was_suspended(self):
         with open_tab(link(), seconds=7) as tab:
             tab.slide("Nervousness", 0)
