@@ -13,6 +13,7 @@ data Room { context: AudioContext, noise: AudioBuffer, hall: AudioNode, fader: G
 
 var room: Room? = none
 var next_bar_start = 0.0
+var last_cue_time: F64? = none
 
 pub data Synth {}
 
@@ -52,13 +53,12 @@ fn build_room(context: AudioContext) -> Room {
 }
 
 fn play_bar(bar: Bar, manner: Manner) {
+  // While the audio clock stands still, bars would pile up. Once it's moving they wait their turn,
+  // since cutting one short would make a join that no rule has judged.
+  time = @room?.context.current_time else return
+  if @last_cue_time == time { replace_fader() }
+  @last_cue_time = time
   now = sounding_soon(0.0) else return
-
-  // While the audio clock is suspended, bars would pile up, and then all sound at once.
-  if @next_bar_start > now.start + 2.0 * lead {
-    replace_fader()
-    return play_bar(bar, manner)
-  }
 
   // A bar that comes in time carries straight on from the one before.
   start = if now.start < @next_bar_start { @next_bar_start } else { now.start + lead }
@@ -74,7 +74,8 @@ fn play_bar(bar: Bar, manner: Manner) {
     strike(note, stroke, manner.tremble)
   }
 
-  @next_bar_start = start + seconds
+  // The sound may be behind the player, so it keeps its own bar of rest between waltzes.
+  @next_bar_start = start + if manner.is_last { 2.0 * seconds } else { seconds }
 }
 
 fn strike(note: Sounding, stroke: Stroke, tremble: F64) {
