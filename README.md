@@ -12,6 +12,20 @@ It's written in Stet, whose pages are experimental. It has only been tried in Ch
     stet test --scripts  # also records the synthesizer, which needs Python 3.10 too
     stet release         # writes the site to site/dist
 
+## Questions for the owner
+
+- **Should a waltz be kept going at the cost of more changes?** An edit moves as few pages as it
+  can, even if they've been heard, and the waltz then starts over. Moving more of the bars still to
+  come would sometimes avoid that.
+- **Should the book outlast a crash?** A browser that's killed can lose its last few seconds of
+  edits, or at worst a minute. Stet's `:unsent` storage would keep them, but saved books would have
+  to move there, where an older build wouldn't find them.
+- **Should names that only look alike be refused?** Names are compared as they're spelled, so "Owl"
+  with an invisible character in it is a new name, and such a character alone isn't blank. Bad names
+  in a link are also mended without a notice. Neither can send an edit to the wrong page.
+- **Should tags confine, and should twins count once?** Now an opening or an ending may stand in the
+  middle, and two pages with the same notes count as two. Either change would lower the count.
+
 ## Using it
 
 - **Perform** plays until you stop it. The **nervousness dial** sets how many pages change between
@@ -21,9 +35,11 @@ It's written in Stet, whose pages are experimental. It has only been tried in Ch
 - Under **The pages**, write or rewrite a bar, and tag it as an opening or an ending. You see its
   neighbors, and what it would do to the count, before you keep it.
 - **Wallflowers** are the pages that no waltz can use. Each says what neighbor it lacks, and
-  **Conjure** drafts one. Some wallflowers need more than one.
+  **Conjure** drafts one. Some wallflowers need several, and a conjured page is tagged as an
+  opening or an ending if nothing else would help.
 - **Book** copies a link that holds the whole book, saves the waltz as MIDI, or starts a blank book.
-  Your book is kept in the browser.
+  Your book is kept in the browser. The page asks before another book replaces your work, and the
+  browser asks before you leave a half-written page, or a book that couldn't be saved.
 
 ## Where the brief was silent
 
@@ -37,6 +53,10 @@ It's written in Stet, whose pages are experimental. It has only been tried in Ch
   lift one or undo it. Tearing out a page takes its bookmarks too. Bookmarks never make a wallflower.
 - An edit that changes bars already heard breaks off the waltz, which starts over. Stop, Shuffle now
   and opening a page break it off too. A pause parts each waltz from the next, so that isn't a join.
+- If the sound stalls, its bars wait their turn, and it's behind the page until the pauses between
+  waltzes make that up. If it stands still from one bar line to the next, it skips ahead.
+- Tabs share one book. An edit is turned away, with a notice, if another tab has saved a change that
+  this one hadn't heard of. If this tab's own save had failed, it stays unsaved instead.
 - Everything is in A minor, and a bar's chord supplies its sharps and flats. A bar has at least one
   note, and a book has at most 64 pages.
 - Each page has a name of its own, of 1 to 20 characters, where an emoji may count as two or more.
@@ -58,8 +78,9 @@ These hold for any book, in every call that returns.
 - **Each bar that's cued may follow the one just heard,** by the rules of the book that it's cued
   from, even if that was edited in mid-waltz. A page only follows itself if that's allowed. The
   first is an opening and the sixteenth an ending.
-- **A waltz only starts over if it has to.** Its next bar is cued whenever the bars heard so far are
-  how the book's waltz begins.
+- **A waltz goes on while the bars heard so far are how the book's waltz begins.** Its next bar is
+  then always cued. It may start over after an edit even though another waltz begins that way.
+- **An edit leaves the waltz alone if the same pages in the same order are still one.**
 - **During a waltz, the player gives the synthesizer only what's cued,** and takes the waltz to be
   finished just when it has played sixteen bars. This assumes that Stet's runtime doesn't play a bar
   from inside the player's own call.
@@ -72,8 +93,9 @@ These hold for any book, in every call that returns.
 - **The chords and notes that it asks for are exact.** A bar joins it on that side just when it has
   one of those chords and its nearer note is in that range. Some bar joins with each of the chords,
   and at each end of the range.
-- **An open book has no blank, long or repeated name,** wherever it came from. Mending names leaves
-  the good ones, the bars, the tags, the rules and the bookmarks as they were.
+- **An open book has no blank, long or repeated name,** going by its spelling, wherever it came
+  from. Mending names leaves the good ones, the bars, the tags, the rules and the bookmarks as they
+  were.
 - **An edit changes only what it's about.** A draft replaces the page that was opened, or else is
   added, and is accepted just when there's room and its name is good and free. Setting a bookmark
   leaves the others, and so does tearing out a page, apart from its own.
@@ -84,8 +106,9 @@ so it's only tested that those pass in the current book and dial, and show what 
 ## What's checked as it runs
 
 A link or a saved book is refused if it has a silent bar, a note or a leap that's out of range, a
-bookmark on no page, or over 64 pages. Each name that the book makes up is checked to be good and
-free on every call, and the proof about names rests on that check.
+bookmark on no page, or over 64 pages. The page says so, and at the next edit a saved book's text is
+set aside in storage, as "manuscript.unread". Each name that the book makes up is checked to be good
+and free on every call, and the proof about names rests on that check.
 
 ## What's only tested
 
@@ -93,14 +116,16 @@ free on every call, and the proof about names rests on that check.
   moves. Every row is read back, as is every row of the other three chord rules, which are also
   proved to be as they're described, given the chords' notes.
 - That the player keeps time, and goes on to the next waltz.
-- A lack's wording, and conjuring.
+- A lack's wording, and conjuring, including that five conjured pages rescue any wallflower if the
+  offered sides are taken in turn.
+- That renaming a page leaves the waltz alone.
 - That a bad name can always be mended without a panic, and what it becomes.
 - All that the page draws and does, including the count's digits, the notation, the editor's
-  controls, undo, saving, two tabs at once, links and MIDI.
+  controls, undo, saving, asking before work is lost, two tabs at once, links and MIDI.
 - The sound. test/listen.py runs the built page with its audio rendered to samples, and checks each
-  note's pitch and eighth in a waltz that has all ten chords. It also checks Stop, suspended audio,
-  clipping, the quiver, the rustle and the chime. It can't tell whether any of that is pleasant, and
-  uses no real audio device.
+  note's pitch and eighth in a waltz that has all ten chords. It also checks Stop, stalled and
+  suspended audio, clipping, the quiver, the rustle and the chime. It can't tell whether any of that
+  is pleasant, and uses no real audio device.
 
 ## The code
 

@@ -85,8 +85,7 @@ pub fn Book.revised(self, manuscript: Manuscript, seed: Int) -> Book {
   claim identical(result.manuscript, with_good_names(manuscript))
   claim result.is_nearest(@positions_in(result.manuscript), 0)
 
-  // If the same pages in the same order are still a waltz, it stays, whatever their indexes are
-  // now.
+  // If the same pages in the same order are still a waltz, it stays, whatever their indexes.
   claim every order: List<Int> {
     if result.manuscript.is_waltz(order) and @is_open_at(result.manuscript, order) {
       result.waltz == order
