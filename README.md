@@ -36,7 +36,7 @@ It's written in Stet, whose pages are experimental. It has only been tried in Ch
   neighbors, and what it would do to the count, before you keep it.
 - **Wallflowers** are the pages that no waltz can use. Each says what neighbor it lacks, and
   **Conjure** drafts one. Some wallflowers need several, and a conjured page is tagged as an
-  opening or an ending if nothing else would help.
+  opening or an ending if no plain one would complete a waltz or give a first way out.
 - **Book** copies a link that holds the whole book, saves the waltz as MIDI, or starts a blank book.
   Your book is kept in the browser. The page asks before another book replaces your work, and the
   browser asks before you leave a half-written page, or a book that couldn't be saved.
