@@ -4,6 +4,8 @@ import ../music/joins { leap_between }
 
 // Puts commas in a run of digits, which may be too long for an Int.
 pub fn grouped(digits: Str) -> Text {
+  require digits.bytes.all(byte => byte.is_digit())
+
   if digits.size <= 3 { return digits }
   "{grouped(digits[..digits.size - 3])},{digits[digits.size - 3..]}"
 }
