@@ -12,36 +12,46 @@ It's written in Stet, whose pages are experimental. It has only been tried in Ch
     stet test --scripts  # also records the synthesizer, which needs Python 3.10 too
     stet release         # writes the site to site/dist
 
-## Questions for the owner
-
-- **Should a waltz be kept going at the cost of more changes?** An edit moves as few pages as it
-  can, even if they've been heard, and the waltz then starts over. Moving more of the bars still to
-  come would sometimes avoid that.
-- **Should the book outlast a crash?** A browser that's killed can lose its last few seconds of
-  edits, or at worst a minute. Stet's `:unsent` storage would keep them, but saved books would have
-  to move there, where an older build wouldn't find them.
-- **Should names that only look alike be refused?** Names are compared as they're spelled, so "Owl"
-  with an invisible character in it is a new name, and such a character alone isn't blank. Bad names
-  in a link are also mended without a notice. Neither can send an edit to the wrong page.
-- **Should tags confine, and should twins count once?** Now an opening or an ending may stand in the
-  middle, and two pages with the same notes count as two. Either change would lower the count.
-
 ## Using it
 
 - **Perform** plays until you stop it. The **nervousness dial** sets how many pages change between
   waltzes.
 - Press a page of the waltz to **bookmark** it, or its bar's number to choose what stands there.
+  Only a bookmarked page wears a ribbon.
+- Under **The form**, bring the first bars back as a **reprise**, or ask any bar for a **chord**.
+  **Classic** replaces the form with four bars back at bar 9, and E7 at bars 8 and 15.
 - Choose the **widest leap** across a bar line, and one of four **chord rules**.
 - Under **The pages**, write or rewrite a bar, and tag it as an opening or an ending. You see its
   neighbors, and what it would do to the count, before you keep it.
 - **Wallflowers** are the pages that no waltz can use. Each says what neighbor it lacks, and
   **Conjure** drafts one. Some wallflowers need several, and a conjured page is tagged as an
-  opening or an ending if no plain one would complete a waltz or give a first way out.
+  opening or an ending if no plain one would complete a waltz or give a first way out. If the
+  book has no opening or no ending, their advice says so, once.
 - **Book** copies a link that holds the whole book, saves the waltz as MIDI, or starts a blank book.
   Your book is kept in the browser. The page asks before another book replaces your work, and the
   browser asks before you leave a half-written page, or a book that couldn't be saved.
 
-## Where the brief was silent
+## The form
+
+- A reprise brings the first N bars back at bar B, as the very same pages in the same order. N is 1
+  to 8, B is above N, and it ends by bar 16. Any other makes a link or a saved book damaged.
+- Only orders that have the form are waltzes. Every count and every bar's menu goes by that, and
+  the joins into and out of the reprise obey the rules as any other does.
+- A bookmark or a chord on a repeated bar binds both of its places. It's set, shown and lifted only
+  where it was put.
+- A chord is marked if asking for it would leave no waltz, with the bookmarks and the rest of the
+  form as they are. It can still be chosen.
+- The dial counts bars, so a changed page in the reprise counts twice.
+- Changing the form is an edit like any other. The form is saved, shared between tabs and carried in
+  links, and the page asks before replacing it. Older books and links, the first book and a blank
+  one have none.
+- If no waltz is left, nothing is dropped. The page blames the pages and rules if they alone allow
+  none, else the form if it allows none without bookmarks, and else the bookmarks.
+- The form never makes a wallflower, and Conjure takes no notice of it. Any other page that no waltz
+  of this form can use, bookmarks aside, is marked "Not in this form", unless the form allows none.
+- With 64 pages and any form, an edit or a shuffle mustn't make a performance stumble.
+
+## Other rules and limits
 
 - A waltz is an order of sixteen pages. A page may come back, since a dozen have to fill sixteen
   bars, but it only follows itself if you allow that. Two pages with the same notes count as two.
@@ -51,17 +61,20 @@ It's written in Stet, whose pages are experimental. It has only been tried in Ch
 - Waltzes aren't equally likely. The book prefers variety, and a breath at every fourth bar.
 - If an edit leaves no waltz that fits the bookmarks, they stay, and the book won't play until you
   lift one or undo it. Tearing out a page takes its bookmarks too. Bookmarks never make a wallflower.
-- An edit that changes bars already heard breaks off the waltz, which starts over. Stop, Shuffle now
-  and opening a page break it off too. A pause parts each waltz from the next, so that isn't a join.
+- An edit moves the fewest bars that it can, even if they've been heard. The waltz then breaks off
+  and starts over. Stop, Shuffle now and opening a page break it off too. A pause parts each waltz
+  from the next, so that isn't a join.
 - If the sound stalls, its bars wait their turn, and it's behind the page until the pauses between
   waltzes make that up. If it stands still from one bar line to the next, it skips ahead.
 - Tabs share one book. An edit is turned away, with a notice, if another tab has saved a change that
   this one hadn't heard of. If this tab's own save had failed, it stays unsaved instead.
+- A crash may lose the latest edits: a few seconds of them, or at worst a minute.
 - Everything is in A minor, and a bar's chord supplies its sharps and flats. A bar has at least one
   note, and a book has at most 64 pages.
 - Each page has a name of its own, of 1 to 20 characters, where an emoji may count as two or more.
   The editor refuses any other. In a link or a saved book, a bad name is trimmed, cut, numbered or
-  replaced as the book opens, without a notice, so that no page is lost.
+  replaced as the book opens, without a notice, so that no page is lost. Names go by their spelling,
+  so two that only look alike are different, and an invisible character isn't blank.
 - Spiral counts F to B° as a fifth, as the key's own circle of fifths does.
 
 ## What's proved
