@@ -11,6 +11,7 @@ li { position: relative; margin: 0; }
 .position { color: var(--gold); font-weight: 700; }
 .chooser { display: flex; align-items: center; gap: 0.2rem; min-height: 1.5rem; padding: 0 0.3rem; color: var(--mist); }
 .place { position: relative; display: block; width: 100%; border-radius: 3px 10px 10px 3px; transition: 0.25s; }
+.place:hover { translate: 0 -3px; }
 [aria-current="true"] .place { scale: 1.05; rotate: -1.5deg; box-shadow: 0 0 0 3px var(--gold), 0 0 2rem 0.3rem #ffc75a99; }
 .heading button { margin-left: auto; }
 
@@ -19,14 +20,10 @@ li { position: relative; margin: 0; }
   top: -0.9rem;
   right: 0.55rem;
   width: 1.05rem;
-  height: 1.5rem;
+  height: 3rem;
   clip-path: polygon(0 0, 100% 0, 100% 100%, 50% calc(100% - 0.45rem), 0 100%);
-  background: #6d5c82;
-  transition: height 0.2s, background-color 0.2s;
+  background: var(--ribbon);
 }
-
-.place:hover .ribbon { height: 1.9rem; }
-.place[aria-pressed="true"] .ribbon { height: 3rem; background: var(--ribbon); }
 
 .stumped {
   display: grid;

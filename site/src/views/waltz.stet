@@ -31,6 +31,8 @@ pub view Waltz() {
 }
 
 view Place(at: Position, page: Page) {
+  is_bookmarked = desk.manuscript.bookmarks[at] is not none
+
   <li
     aria-current={player.sounding == at}
     class.changed={desk.last_shuffle?.changed.has(at) else false}
@@ -44,12 +46,12 @@ view Place(at: Position, page: Page) {
     <button
       class="plain place"
       aria-label="Bookmark {page.name} at bar {at + 1}"
-      aria-pressed={desk.manuscript.bookmarks[at] is not none}
+      aria-pressed={is_bookmarked}
       on.click={desk.toggle_bookmark(at)}
     >
       // The key makes a new element for a new page, which then flutters into place.
       <span class="flutter" key={page.name} style.--position={at}><Leaf page={page}/></span>
-      <span class="ribbon"></span>
+      if is_bookmarked { <span class="ribbon"></span> }
     </button>
   </li>
 }

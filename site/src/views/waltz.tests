@@ -1,4 +1,4 @@
-import test_tabs { open_tab, role }
+import test_tabs { css, open_tab, role }
 import ../book/manuscript { Manuscript }
 import ../book/samples { triangle }
 import ../sound/band { Band }
@@ -19,6 +19,15 @@ test "bookmarked pages stay put through the wildest shuffles, and a reload" {
     changed = differences(before, waltz_in(tab))
     expect changed.size >= 10 and not changed.any(bar => bar is "1" | "6" | "11")
   }
+}
+
+test "only a bookmarked page wears a ribbon" {
+  tab = open_tab("/")
+  expect tab.count(css(".ribbon")) == 0
+  tab.click(place(6))
+  expect tab.count(css(".ribbon")) == 1 and tab.count(css("li:nth-child(6) .ribbon")) == 1
+  tab.click(place(6))
+  expect tab.count(css(".ribbon")) == 0
 }
 
 test "a bookmark narrows the count, until it's lifted" {
