@@ -180,6 +180,16 @@ pub fn neighbors(manuscript: Manuscript, page: Int, side: Side) -> List<Text> {
   names
 }
 
+// No neighbor can help while the whole book lacks a tag.
+pub fn missing_tag(pages: [Page]) -> Str? {
+  match (pages.any(page => page.is_opening), pages.any(page => page.is_ending)) {
+    (true, true) => none
+    (false, true) => "No page is tagged as an opening. Press one to tag it."
+    (true, false) => "No page is tagged as an ending. Press one to tag it."
+    (false, false) => "No page is tagged as an opening, and none as an ending. Press one to tag it."
+  }
+}
+
 // The sides on which a new page might help.
 pub fn Lack.sides(self) -> List<Side> {
   match self {

@@ -31,6 +31,20 @@ test "unusable pages are shown with the neighbor that they lack, until the rules
   expect tab.count(css(".wallflowers")) == 0 and tab.count(css(".usable .name")) == 22
 }
 
+test "the wallflowers' advice says once which tag the book is missing" {
+  (manuscript, missing) = each(
+    (triangle().without_page(0), "an opening"),
+    (triangle().without_page(2), "an ending"),
+    (triangle().without_page(2).without_page(0), "an opening, and none as an ending"),
+  )
+  expect open_with(manuscript).texts(css("#pages p")).filter(line => line.contains("tag"))
+    == ["No page is tagged as {missing}. Press one to tag it."]
+}
+
+test "it says nothing of tags while the book has both" {
+  expect not open_tab("/").has_text(css("#pages"), "tagged")
+}
+
 test "the list of chord moves is the chosen rule's" {
   tab = open_tab("/")
   tab.click("Spiral")

@@ -16,6 +16,7 @@ li { margin: 0; }
 .wallflowers :global(.leaf) { rotate: -2deg; filter: saturate(0.4) brightness(0.85); }
 .wallflowers p { margin: 0 0 0.4rem; color: var(--mist); line-height: 1.35; }
 .wallflowers .small { max-width: 100%; margin-bottom: 0.4rem; white-space: normal; }
+.missing-tag { margin: 0; color: var(--complaint); font-weight: 700; }
 .wallflowers b { display: block; color: var(--complaint); }
 
 .page { display: block; width: 100%; transition: translate 0.15s, opacity 0.3s 0.15s; }

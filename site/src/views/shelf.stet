@@ -1,6 +1,6 @@
 // Every page in the book, with those that can never be used set apart.
 import icons { Icon }
-import ../book/lacks { Lack }
+import ../book/lacks { Lack, missing_tag }
 import ../book/manuscript { Page, most_pages }
 import ../state/desk
 import ../state/drafting
@@ -60,6 +60,7 @@ view Wallflowers() {
     <h2>"Wallflowers"</h2>
     <p>"Under these rules, no waltz can use these pages."</p>
   </header>
+  if missing_tag(desk.manuscript.pages) is some(advice) { <p class="missing-tag">{advice}</p> }
   <ul class="wallflowers">
     for index, page in desk.manuscript.pages key index {
       if not desk.lacks[index].is_empty() {
