@@ -44,3 +44,21 @@ test "an edit that leaves the waltz lawful doesn't move it" {
   renamed = starter.with_page(used, Page { ..starter.pages[used], name: "Renamed" })
   expect book.revised(renamed, 8).waltz == book.waltz
 }
+
+// These were written down before books had forms.
+test "without a form, a seed gives the shuffle that it always has" {
+  var book = Book.fresh(starter.with_bookmark(5, 6), 1), seen = List<Book>()
+  for nervousness in [0, 1, 5, 16] {
+    book.shuffle(nervousness, nervousness + 10)
+    seen.push(book)
+  }
+
+  seen.push(book.revised(Manuscript { ..book.manuscript, rules: Rules { leap: 2 } }, 3))
+  expect seen.map(opened => opened.pages_in_order().map(page => page.name).join(" ")) == [
+    "Candle Mist Ghost Sigh Key Owl Moth Raven Comet Nettle Cobweb Newt Raven Key Cobweb Ember",
+    "Candle Mist Ghost Raven Key Owl Moth Raven Comet Nettle Cobweb Newt Raven Key Cobweb Ember",
+    "Moth Mist Ghost Raven Comet Owl Ghost Sigh Comet Nettle Cobweb Mirror Raven Key Cobweb Ember",
+    "Key Lantern Moth Fern Lantern Owl Fern Lantern Moth Toad Candle Sigh Comet Ghost Raven Hush",
+    "Key Cobweb Comet Fern Lantern Owl Moth Key Moth Toad Candle Sigh Mist Ghost Raven Hush",
+  ]
+}
