@@ -38,7 +38,7 @@ data Link { bar: Bar, worth: Int }
 
 // A link has to complete a waltz, or else give the page its first way out on that side.
 fn links_for(manuscript: Manuscript, page: Int, side: Side) -> List<Link> {
-  reach = reach_of(manuscript.without_bookmarks().puzzle())
+  reach = reach_of(manuscript.bare().puzzle())
   var links = List<Link>()
   for index, other in manuscript.pages {
     (first, third) = if side == :before { (Int(index), page) } else { (page, Int(index)) }

@@ -24,6 +24,7 @@ pub fn next_cue(open_book: Book, heard: [Page]) -> Cue {
       and (if heard.last() is some(last) { manuscript.rules.can_join(last.bar, page.bar) })
       and (if heard.last() is some(last) { manuscript.rules.may_repeat or page != last })
       and (if manuscript.bookmarks[heard.size] is some(held) { page == manuscript.pages[held] })
+      and (if manuscript.form.chords[heard.size] is some(chord) { page.bar.chord == chord })
   }
 
   if heard.size >= bars_in_waltz { return :finished }

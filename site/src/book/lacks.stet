@@ -13,15 +13,15 @@ pub type Lack =
   | way_through(Side)  // Some do, but they don't lead to an opening or an ending.
   | detour             // It lies between an opening and an ending, but never in just sixteen bars.
 
-// What each page lacks. Bookmarks are left out, since they come and go.
+// What each page lacks. Bookmarks and the form are left out, since they come and go.
 pub fn lacks_of(manuscript: Manuscript) -> List<List<Lack>> {
   claim result.size == manuscript.pages.size
   claim every page in 0..result.size {
-    result[page].is_empty() == is_in_a_waltz(manuscript.without_bookmarks(), page)
+    result[page].is_empty() == is_in_a_waltz(manuscript.bare(), page)
   }
 
   claim every page in 0..result.size {
-    result[page].is_empty() or are_lacks_of(manuscript.without_bookmarks(), page, result[page])
+    result[page].is_empty() or are_lacks_of(manuscript.bare(), page, result[page])
   }
 
   // Whatever its tags, an unusable page that no other joins is told that it lacks a neighbor.
@@ -33,7 +33,7 @@ pub fn lacks_of(manuscript: Manuscript) -> List<List<Lack>> {
     }
   }
 
-  free = manuscript.without_bookmarks()
+  free = manuscript.bare()
   reach = reach_of(free.puzzle())
   var lacks = List<List<Lack>>()
   for page in 0..free.pages.size {
@@ -127,7 +127,7 @@ fn is_used(manuscript: Manuscript, reach: Reach, page: Int) -> Bool {
 
 fn diagnose(manuscript: Manuscript, reach: Reach, page: Int) -> List<Lack> {
   proved require 0 <= page < manuscript.pages.size and reach.marks_ways_of(manuscript.puzzle())
-  proved require every mark in manuscript.bookmarks { mark is none }
+  proved require manuscript.is_bare()
   claim result.size > 0 and are_lacks_of(manuscript, page, result)
 
   proof reach_shows_ways_before(manuscript, reach, page)

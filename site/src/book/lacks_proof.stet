@@ -3,7 +3,7 @@ part of lacks
 
 proof fn reach_shows_ways_before(manuscript: Manuscript, reach: Reach, page: Int) {
   require 0 <= page < manuscript.pages.size and reach.marks_ways_of(manuscript.puzzle())
-  require every mark in manuscript.bookmarks { mark is none }
+  require manuscript.is_bare()
   claim reach.from_start[0][page] == manuscript.pages[page].is_opening
   claim has_way(manuscript, page, :before) == any at in 1..16 { reach.from_start[at][page] }
 
@@ -19,7 +19,7 @@ proof fn reach_shows_ways_before(manuscript: Manuscript, reach: Reach, page: Int
 
 proof fn reach_shows_ways_after(manuscript: Manuscript, reach: Reach, page: Int) {
   require 0 <= page < manuscript.pages.size and reach.marks_ways_of(manuscript.puzzle())
-  require every mark in manuscript.bookmarks { mark is none }
+  require manuscript.is_bare()
   claim reach.to_end[15][page] == manuscript.pages[page].is_ending
   claim has_way(manuscript, page, :after) == any at in 0..15 { reach.to_end[at][page] }
 
@@ -35,7 +35,7 @@ proof fn reach_shows_ways_after(manuscript: Manuscript, reach: Reach, page: Int)
 // Any way that such a page has is just itself repeated, and sixteen of it would be a waltz.
 proof fn lone_pages_are_cut_off(manuscript: Manuscript, page: Int) {
   require 0 <= page < manuscript.pages.size
-  require every mark in manuscript.bookmarks { mark is none }
+  require manuscript.is_bare()
   claim if is_alone(manuscript, page, :before) and is_alone(manuscript, page, :after) {
     is_in_a_waltz(manuscript, page)
       or is_cut_off(manuscript, page, :before)

@@ -1,4 +1,5 @@
 import ../music/joins { Rules }
+import ./form { Form }
 import ./manuscript { Page, Position }
 import ./samples { triangle }
 
@@ -10,13 +11,19 @@ fn forged(part: Str, by: Str) -> Book? {
   unpack(codec.base64_url(parcel.replace_first(part, by)), 1)
 }
 
-test "a link brings back any book as it was" (page: Page, rules: Rules, at: Position, seed: u8) {
-  manuscript = Manuscript { ..triangle(), rules }.with_page(3, page).with_bookmark(at, 1)
+test "a link brings back any book as it was" (
+  page: Page,
+  rules: Rules,
+  form: Form,
+  at: Position,
+  seed: u8,
+) {
+  manuscript = Manuscript { ..triangle(), rules, form }.with_page(3, page).with_bookmark(at, 1)
   sent = Book.fresh(manuscript, seed)
   expect unpack(pack(sent), 256) == sent
 }
 
-test "a link is refused if it has a bar, a rule or a bookmark that can't be" {
+test "a link is refused if it has a bar, a rule, a bookmark or a form that can't be" {
   (part, by) = each(
     (`"melody":[5,`, `"melody":[null,`),
     (`"melody":[5,`, `"melody":[13,`),
@@ -26,9 +33,16 @@ test "a link is refused if it has a bar, a rule or a bookmark that can't be" {
     (`"leap":4`, `"leap":22`),
     (`"bookmarks":[null,`, `"bookmarks":[3,`),
     (`"bookmarks":[null,`, `"bookmarks":[`),
+    (`"chords":[null,`, `"chords":[`),
+    (`"chords":[null,`, `"chords":["a_major",`),
     (`"order":[0,`, `"order":[`),
   )
   expect forged(part, by) is none
+}
+
+test "a link from before there were forms has none" {
+  opened = forged(`,"form":` + json.encode(Form {}), "") else panic("it was refused")
+  expect opened.manuscript == triangle()
 }
 
 test "a link may hold 64 pages, and no more" {

@@ -1,10 +1,11 @@
-// All that the composer decides: the pages, the rules for joining them, and the bookmarks.
+// All that the composer decides: the pages, the rules for joining them, the form and the bookmarks.
 import big { Nat }
 import json { Json }
 import ../music/bars { Bar }
 import ../music/joins { Rules }
 import ../orders/counting { count_solutions, solutions_from }
 import ../orders/puzzle { Puzzle }
+import ./form { Form }
 import ./names { are_well_named }
 
 pub const bars_in_waltz = 16
@@ -23,6 +24,7 @@ pub data Manuscript is Json {
   rules: Rules = Rules {},
   // For each position in the waltz, the index of the page that's held there.
   bookmarks: List<Int?> = List.filled(bars_in_waltz, none),
+  form: Form = Form {},
 }
   where pages.size <= most_pages
     and bookmarks.size == bars_in_waltz
@@ -40,6 +42,9 @@ pub spec fn Manuscript.is_waltz(self, order: [Int]) -> Bool {
     and (every at in 1..16 { @rules.may_repeat or order[at - 1] != order[at] })
     and (every at in 0..16 {
       if @bookmarks[at] is some(page) { order[at] == page }
+    })
+    and (every at in 0..16 {
+      if @form.chords[at] is some(chord) { @pages[order[at]].bar.chord == chord }
     })
 }
 
@@ -63,6 +68,7 @@ fn Manuscript.can_stand(self, at: Int, page: Int) -> Bool {
   (at > 0 or @pages[page].is_opening)
     and (at < bars_in_waltz - 1 or @pages[page].is_ending)
     and (@bookmarks[at] is none or @bookmarks[at] == page)
+    and (@form.chords[at] is none or @form.chords[at] == @pages[page].bar.chord)
 }
 
 pub fn Manuscript.puzzle(self) -> Puzzle {
@@ -92,15 +98,27 @@ pub fn Manuscript.count_waltzes(self) -> Nat {
 pub fn Manuscript.bookmark_count(self) -> Int { @bookmarks.count(mark => mark is not none) }
 
 pub fn Manuscript.without_bookmarks(self) -> Manuscript {
-  claim result.pages == @pages and result.rules == @rules
+  claim result.pages == @pages and result.rules == @rules and result.form == @form
   claim every mark in result.bookmarks { mark is none }
+
+  Manuscript { pages: @pages, rules: @rules, form: @form }
+}
+
+// The pages and the rules alone, with no bookmarks and no form.
+pub fn Manuscript.bare(self) -> Manuscript {
+  claim result.pages == @pages and result.rules == @rules and result.is_bare()
 
   Manuscript { pages: @pages, rules: @rules }
 }
 
+pub spec fn Manuscript.is_bare(self) -> Bool {
+  every at in 0..16 { @bookmarks[at] is none and @form.chords[at] is none }
+}
+
 // Holds a page at a position, or with none, frees the position.
 pub fn Manuscript.with_bookmark(self, at: Position, page: Int?) -> Manuscript {
-  claim result.pages == @pages and result.rules == @rules and result.bookmarks[at] == page
+  claim result.pages == @pages and result.rules == @rules and result.form == @form
+  claim result.bookmarks[at] == page
   claim every other in 0..16 { other == at or result.bookmarks[other] == @bookmarks[other] }
 
   var bookmarks = @bookmarks
@@ -111,7 +129,7 @@ pub fn Manuscript.with_bookmark(self, at: Position, page: Int?) -> Manuscript {
 // Replaces the page at an index, or adds one if the index is just past the last.
 pub fn Manuscript.with_page(self, index: Int, page: Page) -> Manuscript {
   require 0 <= index <= @pages.size
-  claim result.rules == @rules and result.bookmarks == @bookmarks
+  claim result.rules == @rules and result.bookmarks == @bookmarks and result.form == @form
   claim result.pages.size == max(@pages.size, index + 1) and result.pages[index] == page
   claim every other in 0..@pages.size { other == index or result.pages[other] == @pages[other] }
 
@@ -122,7 +140,8 @@ pub fn Manuscript.with_page(self, index: Int, page: Page) -> Manuscript {
 
 pub fn Manuscript.without_page(self, torn: Int) -> Manuscript {
   require 0 <= torn < @pages.size
-  claim result.pages == @pages[..torn] + @pages[torn + 1..] and result.rules == @rules
+  claim result.pages == @pages[..torn] + @pages[torn + 1..]
+  claim result.rules == @rules and result.form == @form
   claim if are_well_named(@pages) { are_well_named(result.pages) }
 
   // Every other bookmark still holds the same page, though its index may have changed.
@@ -136,7 +155,7 @@ pub fn Manuscript.without_page(self, torn: Int) -> Manuscript {
 
   var pages = @pages
   _ = pages.remove(torn)
-  Manuscript { pages, rules: @rules, bookmarks: @bookmarks.map(mark => renumbered(mark, torn)) }
+  Manuscript { ..self, pages, bookmarks: @bookmarks.map(mark => renumbered(mark, torn)) }
 }
 
 // What a page's index becomes once the page at `torn` has gone.

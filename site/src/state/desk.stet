@@ -34,7 +34,8 @@ pub live waltz = @open_book.pages_in_order()
 pub live count = @manuscript.count_waltzes()
 pub live unmarked = @manuscript.without_bookmarks()
 pub live unmarked_count = @unmarked.count_waltzes()
-pub live lacks = lacks_of(@unmarked)
+live bare = @manuscript.bare()
+pub live lacks = lacks_of(@bare)
 
 task report_unreadable_book {
   run while @saved.is_unreadable
@@ -80,8 +81,8 @@ pub fn revise(revision: Manuscript) -> ignorable Bool {
 // Puts another book on the desk, but asks first if that would replace any of the composer's work.
 pub fn offer(other: Book, question: Str) {
   is_spare = @manuscript == starter or @manuscript == Manuscript {}
-  detail = "This replaces your pages, rules and bookmarks. Undo brings them back, but only until "
-    + "you leave, reload or edit the book in another tab."
+  detail = "This replaces your pages, rules, form and bookmarks. Undo brings them back, but "
+    + "only until you leave, reload or edit the book in another tab."
   if is_spare
       or @manuscript == other.manuscript
       or await dialog.confirm(question, detail: detail, accept: "Replace my book") {
