@@ -1,5 +1,6 @@
 // Counts a puzzle's solutions. There can be more than fit in 64 bits, so the counts are big.Nats.
 import big { Nat }
+import ./folding { folds_of }
 import ./puzzle { Puzzle }
 
 // What the count means: add `more` pages to `start` in every possible way, and count the solutions.
@@ -14,6 +15,17 @@ pub spec fn solutions_from(puzzle: Puzzle, start: [Int], more: Int) -> Int {
 }
 
 pub fn count_solutions(puzzle: Puzzle) -> Nat {
+  claim result.value() == solutions_from(puzzle, [], puzzle.length)
+
+  reprise = puzzle.reprise else return count_plain(puzzle)
+  folds = folds_of(puzzle, reprise)
+  var total = Nat.zero()
+  for fold in folds { total = total.add(count_plain(fold)) }
+  total
+}
+
+fn count_plain(puzzle: Puzzle) -> Nat {
+  proved require puzzle.reprise is none
   claim result.value() == solutions_from(puzzle, [], puzzle.length)
 
   var counts = List<Nat>()
@@ -81,7 +93,7 @@ spec fn are_counts(puzzle: Puzzle, at: Int, counts: [Nat]) -> Bool {
 
 // This is why the count needn't try every order.
 proof fn only_the_last_page_matters(puzzle: Puzzle, start: [Int]) {
-  require 0 < start.size <= puzzle.length
+  require puzzle.reprise is none and 0 < start.size <= puzzle.length
   decreases puzzle.length - start.size
   claim solutions_from(puzzle, start, puzzle.length - start.size)
     == if puzzle.is_lawful(start) {

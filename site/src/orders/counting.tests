@@ -1,7 +1,7 @@
-import ./samples { all_solutions, free_puzzle, random_puzzle }
+import ./samples { all_solutions, free_puzzle, random_puzzle, random_reprise_puzzle }
 
 test "the count is the number of solutions that can be listed" (seed: u32) {
-  puzzle = random_puzzle(seed)
+  puzzle = each(random_puzzle(seed), random_reprise_puzzle(seed))
   expect count_solutions(puzzle).decimal() == "{all_solutions(puzzle).size}"
 }
 

@@ -1,4 +1,4 @@
-// Finds the positions at which each page stands in some solution.
+// Finds the positions at which each page stands in some solution, if there's no reprise.
 import ./puzzle { Puzzle }
 
 part reach_proof
@@ -43,6 +43,7 @@ pub spec fn Reach.marks_ways_of(self, puzzle: Puzzle) -> Bool {
 }
 
 pub fn reach_of(puzzle: Puzzle) -> Reach {
+  proved require puzzle.reprise is none
   claim result.marks_ways_of(puzzle)
   claim every at in 0..puzzle.length {
     every page in 0..puzzle.pages { result.has_place(at, page) == is_place(puzzle, at, page) }

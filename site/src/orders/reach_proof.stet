@@ -2,7 +2,7 @@
 part of reach
 
 proof fn places_are_exact(puzzle: Puzzle, at: Int, page: Int) {
-  require 0 <= at < puzzle.length and 0 <= page < puzzle.pages
+  require puzzle.reprise is none and 0 <= at < puzzle.length and 0 <= page < puzzle.pages
   claim (is_reached(puzzle, at, page) and can_end(puzzle, at, page))
     == any order: List<Int> { puzzle.is_solution(order) and order[at] == page }
 
@@ -51,7 +51,8 @@ spec fn way_to(puzzle: Puzzle, at: Int, page: Int) -> [Int] {
 
 // A solution that begins with `start`.
 spec fn way_on(puzzle: Puzzle, start: [Int]) -> [Int] {
-  require start.size > 0
+  require puzzle.reprise is none
+    and start.size > 0
     and puzzle.is_lawful(start)
     and can_end(puzzle, start.size - 1, start[start.size - 1])
   decreases puzzle.length - start.size

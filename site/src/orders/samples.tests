@@ -1,11 +1,26 @@
 // Small puzzles, and a slow, plain way to solve them, to compare the real code with.
 import random
-import ./puzzle { Puzzle }
+import ./puzzle { Puzzle, Reprise }
 
 // The seed also picks how free the puzzle is, so some have no solutions and some have hundreds.
 pub fn random_puzzle(seed: u32) -> Puzzle {
   var rng = random.new(seed)
   (pages, length) = (rng.below(5), rng.between(1, 5))
+  drawn_puzzle(edit rng, pages, length)
+}
+
+// The reprise may follow the first pages at once, and may or may not reach the end.
+pub fn random_reprise_puzzle(seed: u32) -> Puzzle {
+  var rng = random.new(seed)
+  (repeated, between, after) = (rng.between(1, 3), rng.below(3), rng.below(2))
+  pages = rng.below(5)
+  Puzzle {
+    ..drawn_puzzle(edit rng, pages, 2 * repeated + between + after),
+    reprise: Reprise { length: repeated, start: repeated + between },
+  }
+}
+
+fn drawn_puzzle(edit rng: random.Rng, pages: Size, length: Size) -> Puzzle {
   freedom = 0.4 + 0.6 * rng.float()
   Puzzle {
     pages,
@@ -35,5 +50,6 @@ pub fn all_solutions(puzzle: Puzzle) -> List<List<Int>> {
     orders = longer
   }
 
-  orders
+  reprise = puzzle.reprise else return orders
+  orders.filter(order => order[..reprise.length] == order[reprise.start..][..reprise.length])
 }

@@ -2,7 +2,7 @@
 import icons { Icon }
 import widgets/menus
 import ../book/manuscript { Page, Position, bars_in_waltz }
-import ../orders/reach { reach_of }
+import ../orders/places { places_in }
 import ../state/desk
 import ../state/player
 import ./leaf { Leaf }
@@ -58,10 +58,10 @@ view Place(at: Position, page: Page) {
 
 // The pages that could be bookmarked at a position, given the other bookmarks.
 view Choices(at: Position) {
-  live places = reach_of(desk.manuscript.with_bookmark(at, none).puzzle())
+  live places = places_in(desk.manuscript.with_bookmark(at, none).puzzle())
 
   for index, page in desk.manuscript.pages key index {
-    if not @places.has_place(at, index) { continue }
+    if not @places[at][index] { continue }
     <menus.MenuItem on.click={desk.revise(desk.manuscript.with_bookmark(at, index))}>
       "{page.name} ({page.bar.chord.symbol})"
     </menus.MenuItem>
