@@ -21,104 +21,130 @@ pub proof fn no_changes_means_same(previous: [Int?], order: [Int], at: Int) {
   if at < order.size { no_changes_means_same(previous, order, at + 1) }
 }
 
+// By position and then by page, the changes that putting it there would make. A position of a fold
+// may stand for two of the whole order.
+pub type Cost = Int where 0 <= it <= 2
+pub type Costs = List<List<Cost>>
+
+pub fn cost_at(previous: [Int?], at: Int, page: Int) -> Cost {
+  require 0 <= at < previous.size
+
+  if previous[at] == page { 0 } else { 1 }
+}
+
+pub spec fn are_costs_for(puzzle: Puzzle, costs: Costs) -> Bool {
+  costs.size == puzzle.length and every row in costs { row.size == puzzle.pages }
+}
+
+pub spec fn cost_in(costs: Costs, at: Int, page: Int) -> Int {
+  claim 0 <= result <= 2
+
+  if 0 <= at < costs.size and 0 <= page < costs[at].size { costs[at][page] } else { 0 }
+}
+
+pub spec fn cost_from(costs: Costs, order: [Int], at: Int) -> Int {
+  require at >= 0
+  decreases order.size - at
+  claim result >= 0
+
+  if at >= order.size { 0 } else { cost_from(costs, order, at + 1) + cost_in(costs, at, order[at]) }
+}
+
 // Whether an order can have `page` at `at`, and make just this many changes from there to the end.
-pub spec fn can_finish(puzzle: Puzzle, previous: [Int?], at: Int, page: Int, changes: Int) -> Bool {
-  require previous.size == puzzle.length
+pub spec fn can_finish(puzzle: Puzzle, costs: Costs, at: Int, page: Int, changes: Int) -> Bool {
   decreases puzzle.length - at
-  claim if result { 0 <= changes <= puzzle.length - at }
+  claim if result { changes >= 0 }
 
   if not (0 <= at < puzzle.length and 0 <= page < puzzle.pages) { return false }
   if not puzzle.can_stand(at, page) { return false }
-  left = changes - if previous[at] == page { 0 } else { 1 }
+  left = changes - cost_in(costs, at, page)
   if at + 1 == puzzle.length { return left == 0 }
   any next in 0..puzzle.pages {
-    puzzle.can_follow(page, next) and can_finish(puzzle, previous, at + 1, next, left)
+    puzzle.can_follow(page, next) and can_finish(puzzle, costs, at + 1, next, left)
   }
 }
 
-// The answers of `can_finish` for one position, by page and then by number of changes.
-pub type Layer = List<List<Bool>>
+// A set of numbers of changes, with a bit for each. A reprise makes a puzzle for every page, so
+// they're all worked out at once.
+pub type Totals = u32
 
-pub spec fn is_layer(puzzle: Puzzle, previous: [Int?], at: Int, layer: Layer) -> Bool {
-  require previous.size == puzzle.length
+pub fn has_total(totals: Totals, total: Int) -> Bool {
+  0 <= total < 32 and (totals >> total) & 1 == 1
+}
 
+// The answers of `can_finish` for one position, by page.
+pub type Layer = List<Totals>
+
+pub spec fn is_layer(puzzle: Puzzle, costs: Costs, at: Int, layer: Layer) -> Bool {
   layer.size == puzzle.pages
-    and every page in 0..puzzle.pages { is_row(puzzle, previous, at, page, layer[page]) }
+    and every page in 0..puzzle.pages { are_totals(puzzle, costs, at, page, layer[page]) }
 }
 
-pub spec fn is_row(puzzle: Puzzle, previous: [Int?], at: Int, page: Int, row: [Bool]) -> Bool {
-  require previous.size == puzzle.length
-
-  row.size == puzzle.length + 1 and every changes in 0..row.size {
-    row[changes] == can_finish(puzzle, previous, at, page, changes)
+pub spec fn are_totals(puzzle: Puzzle, costs: Costs, at: Int, page: Int, totals: Totals) -> Bool {
+  every changes in 0..32 {
+    has_total(totals, changes) == can_finish(puzzle, costs, at, page, changes)
   }
 }
 
-pub fn layers_for(puzzle: Puzzle, previous: [Int?]) -> List<Layer> {
-  proved require previous.size == puzzle.length
-  claim result.size == puzzle.length
-  claim every at in 0..puzzle.length { is_layer(puzzle, previous, at, result[at]) }
+pub spec fn are_layers(puzzle: Puzzle, costs: Costs, layers: [Layer]) -> Bool {
+  layers.size == puzzle.length
+    and every at in 0..puzzle.length { is_layer(puzzle, costs, at, layers[at]) }
+}
+
+pub fn layers_for(puzzle: Puzzle, costs: Costs) -> List<Layer> {
+  proved require are_costs_for(puzzle, costs)
+  claim are_layers(puzzle, costs, result)
 
   var layers = List<Layer>.filled(puzzle.length, [])
   for at in reverse 0..puzzle.length {
     later: Layer = if at + 1 == puzzle.length { [] } else { layers[at + 1] }
-    layers[at] = layer_at(puzzle, previous, at, later)
+    layers[at] = layer_at(puzzle, costs, at, later)
   }
 
   layers
 }
 
-fn layer_at(puzzle: Puzzle, previous: [Int?], at: Size, later: Layer) -> Layer {
-  proved require previous.size == puzzle.length and at < puzzle.length
-  proved require at + 1 == puzzle.length or is_layer(puzzle, previous, at + 1, later)
-  claim is_layer(puzzle, previous, at, result)
+fn layer_at(puzzle: Puzzle, costs: Costs, at: Size, later: Layer) -> Layer {
+  proved require are_costs_for(puzzle, costs) and at < puzzle.length
+  proved require at + 1 == puzzle.length or is_layer(puzzle, costs, at + 1, later)
+  claim is_layer(puzzle, costs, at, result)
 
   var layer: Layer = []
-  for page in 0..puzzle.pages {
-    var row = List<Bool>()
-    for changes in 0..puzzle.length + 1 {
-      invariant every done in 0..changes {
-        row[done] == can_finish(puzzle, previous, at, page, done)
-      }
-
-      row.push(finishes(puzzle, previous, at, page, changes, later))
-    }
-
-    layer.push(row)
-  }
-
+  for page in 0..puzzle.pages { layer.push(totals_from(puzzle, costs, at, page, later)) }
   layer
 }
 
-fn finishes(
-  puzzle: Puzzle,
-  previous: [Int?],
-  at: Size,
-  page: Int,
-  changes: Int,
-  later: Layer,
-) -> Bool {
-  proved require previous.size == puzzle.length
-    and at < puzzle.length
-    and 0 <= changes <= puzzle.length
-  proved require at + 1 == puzzle.length or is_layer(puzzle, previous, at + 1, later)
-  claim result == can_finish(puzzle, previous, at, page, changes)
+fn totals_from(puzzle: Puzzle, costs: Costs, at: Size, page: Size, later: Layer) -> Totals {
+  proved require are_costs_for(puzzle, costs) and at < puzzle.length and page < puzzle.pages
+  proved require at + 1 == puzzle.length or is_layer(puzzle, costs, at + 1, later)
+  claim are_totals(puzzle, costs, at, page, result)
 
-  left = changes - if previous[at] == page { 0 } else { 1 }
-  if left < 0 or not puzzle.can_stand(at, page) { return false }
-  if at + 1 == puzzle.length { return left == 0 }
-  for next in 0..puzzle.pages {
-    if later[next][left] and puzzle.can_follow(page, next) { return true }
+  if not puzzle.can_stand(at, page) { return 0 }
+  after: Totals = if at + 1 == puzzle.length { 1 } else { union_of(later, puzzle.joins[page]) }
+  after << costs[at][page]
+}
+
+// The totals of the pages that are chosen, all together.
+fn union_of(layer: Layer, is_chosen: [Bool]) -> Totals {
+  require is_chosen.size == layer.size
+  claim every total in 0..32 {
+    has_total(result, total)
+      == any page in 0..layer.size { is_chosen[page] and has_total(layer[page], total) }
   }
 
-  false
+  var union: Totals = 0
+  for page, totals in layer {
+    if is_chosen[page] { union |= totals }
+  }
+
+  union
 }
 
 // No solution is missed.
-pub proof fn solutions_finish(puzzle: Puzzle, previous: [Int?], order: [Int], at: Int) {
-  require previous.size == puzzle.length and puzzle.is_solution(order) and 0 <= at < puzzle.length
+pub proof fn solutions_finish(puzzle: Puzzle, costs: Costs, order: [Int], at: Int) {
+  require puzzle.is_solution(order) and 0 <= at < puzzle.length
   decreases puzzle.length - at
-  claim can_finish(puzzle, previous, at, order[at], changes_from(previous, order, at))
+  claim can_finish(puzzle, costs, at, order[at], cost_from(costs, order, at))
 
-  if at + 1 < puzzle.length { solutions_finish(puzzle, previous, order, at + 1) }
+  if at + 1 < puzzle.length { solutions_finish(puzzle, costs, order, at + 1) }
 }

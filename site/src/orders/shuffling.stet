@@ -1,5 +1,8 @@
 // Finds a new solution that differs from the last one in a chosen number of positions.
-import ./changes { Layer, can_finish, changes_from, is_layer, layers_for, solutions_finish }
+import ./changes {
+  Costs, Layer, Totals, are_costs_for, are_layers, can_finish, changes_from, cost_at, cost_from,
+  has_total, layers_for, solutions_finish,
+}
 import ./puzzle { Puzzle }
 
 // How far a number of changes is from the number wanted. If any are wanted, changing nothing is
@@ -16,7 +19,7 @@ pub fn shuffled(
   wanted: Size,
   appeal: fn([Int], Int) -> F64,
 ) -> List<Int>? {
-  proved require previous.size == puzzle.length and wanted <= puzzle.length
+  proved require previous.size == puzzle.length and wanted <= puzzle.length < 32
   claim if result is some(order) { puzzle.is_solution(order) }
   claim every other: List<Int> {
     if puzzle.is_solution(other) {
@@ -27,27 +30,24 @@ pub fn shuffled(
     }
   }
 
-  layers = layers_for(puzzle, previous)
-  prove every other: List<Int> {
-    if puzzle.is_solution(other) { layers[0][other[0]][changes_from(previous, other, 0)] }
-  } by {
-    solutions_finish(puzzle, previous, other, 0)
-  }
+  costs: Costs = List.filled_by(puzzle.length, at => {
+    List.filled_by(puzzle.pages, page => cost_at(previous, at, page))
+  })
 
+  layers = layers_for(puzzle, costs)
   total = try nearest_total(layers[0], wanted, puzzle.length)
-  walk(puzzle, previous, layers, total, appeal)
+  walk(puzzle, costs, layers, total, appeal)
 }
 
 // The possible number of changes that misses `wanted` by least.
-fn nearest_total(first: Layer, wanted: Size, length: Size) -> Int? {
-  proved require every row in first { row.size == length + 1 }
+fn nearest_total(possible: [Totals], wanted: Size, length: Size) -> Int? {
   claim if result is some(total) {
-    0 <= total <= length and any row in first { row[total] }
+    0 <= total <= length and any totals in possible { has_total(totals, total) }
   }
 
-  claim every page in 0..first.size {
+  claim every index in 0..possible.size {
     every other in 0..length + 1 {
-      if first[page][other] {
+      if has_total(possible[index], other) {
         result is some(total) and miss(total, wanted, length) <= miss(other, wanted, length)
       }
     }
@@ -58,11 +58,12 @@ fn nearest_total(first: Layer, wanted: Size, length: Size) -> Int? {
     invariant if nearest is some(best) {
       0 <= best <= length
         and least_miss == miss(best, wanted, length)
-        and any row in first { row[best] }
+        and any totals in possible { has_total(totals, best) }
     }
 
     this_miss = if total == 0 and wanted > 0 { length + 1 } else { (total - wanted).abs() }
-    if first.any(row => row[total]) and (nearest is none or this_miss < least_miss) {
+    is_possible = possible.any(totals => has_total(totals, total))
+    if is_possible and (nearest is none or this_miss < least_miss) {
       nearest = total
       least_miss = this_miss
     }
@@ -74,31 +75,31 @@ fn nearest_total(first: Layer, wanted: Size, length: Size) -> Int? {
 // Lays pages from first to last. The layers say which lead nowhere, so it never has to go back.
 fn walk(
   puzzle: Puzzle,
-  previous: [Int?],
+  costs: Costs,
   layers: [Layer],
   total: Int,
   appeal: fn([Int], Int) -> F64,
 ) -> List<Int> {
-  proved require previous.size == puzzle.length and layers.size == puzzle.length
-  proved require every at in 0..puzzle.length { is_layer(puzzle, previous, at, layers[at]) }
-  proved require any page in 0..puzzle.pages { can_finish(puzzle, previous, 0, page, total) }
-  claim puzzle.is_solution(result) and changes_from(previous, result, 0) == total
+  proved require puzzle.reprise is none
+  proved require are_costs_for(puzzle, costs) and are_layers(puzzle, costs, layers)
+  proved require any totals in layers[0] { has_total(totals, total) }
+  claim puzzle.is_solution(result) and cost_from(costs, result, 0) == total
 
   var order = List<Int>(), left = total
   for at in 0..puzzle.length {
     invariant order.size == at and puzzle.is_lawful(order)
-    invariant changes_from(previous[..at], order, 0) + left == total
+    invariant cost_from(costs, order, 0) + left == total and left < 32
     invariant if at == puzzle.length {
       left == 0
     } else {
       any page in 0..puzzle.pages {
         (at == 0 or puzzle.can_follow(order[at - 1], page))
-          and can_finish(puzzle, previous, at, page, left)
+          and can_finish(puzzle, costs, at, page, left)
       }
     }
 
     page = best_next(puzzle, order, layers[at], left, appeal)
-    if previous[at] != page { left -= 1 }
+    left -= costs[at][page]
     order.push(page)
   }
 
@@ -112,7 +113,6 @@ fn best_next(
   left: Int,
   appeal: fn([Int], Int) -> F64,
 ) -> Int {
-  proved require every row in layer { 0 <= left < row.size }
   proved require any page in 0..layer.size { is_option(puzzle, order, layer, left, page) }
   claim 0 <= result < layer.size and is_option(puzzle, order, layer, left, result)
 
@@ -139,7 +139,8 @@ fn best_next(
 }
 
 fn is_option(puzzle: Puzzle, order: [Int], layer: Layer, left: Int, page: Int) -> Bool {
-  require 0 <= page < layer.size and 0 <= left < layer[page].size
+  require 0 <= page < layer.size
 
-  layer[page][left] and (order.is_empty() or puzzle.can_follow(order[order.size - 1], page))
+  has_total(layer[page], left)
+    and (order.is_empty() or puzzle.can_follow(order[order.size - 1], page))
 }
