@@ -25,8 +25,10 @@ pub fn Book.new(given: Manuscript, previous: [Int?], wanted: Nervousness, seed: 
 
   manuscript = with_good_names(given)
   var taste = Taste(manuscript, previous, wanted, seed)
-  waltz =
-    shuffled(manuscript.puzzle(), previous, wanted, (order, page) => taste.appeal(order, page))
+  waltz = shuffled(manuscript.puzzle(), previous, wanted, (at, laid, page) => {
+    taste.appeal(at, laid, page)
+  })
+
   Book { manuscript, waltz }
 }
 

@@ -14,12 +14,11 @@ pub fn Taste.new(manuscript: Manuscript, previous: [Int?], changes: Size, seed: 
   Taste { pages: copy manuscript.pages, previous, restless, rng }
 }
 
-// How much the book would like this page to come next.
-pub fn Taste.appeal(edit self, order: [Int], page: Int) -> F64 {
-  at = order.size
+// How much the book would like this page at a position, after those that it has laid.
+pub fn Taste.appeal(edit self, at: Int, laid: [Int], page: Int) -> F64 {
   is_as_planned = (@previous[at] != page) == @restless.has(at)
-  uses = order.count(other => other == page) + @previous[at + 1..].count(other => other == page)
-  is_same_chord = order.last() is some(last) and @pages[last].bar.chord == @pages[page].bar.chord
+  uses = laid.count(other => other == page) + @previous[at + 1..].count(other => other == page)
+  is_same_chord = laid.last() is some(last) and @pages[last].bar.chord == @pages[page].bar.chord
 
   var score = 3.0 * @rng.float() + phrasing(@pages[page], at) - F64(uses)
   if is_as_planned { score += 100.0 }

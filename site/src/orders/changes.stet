@@ -125,7 +125,7 @@ fn totals_from(puzzle: Puzzle, costs: Costs, at: Size, page: Size, later: Layer)
 }
 
 // The totals of the pages that are chosen, all together.
-fn union_of(layer: Layer, is_chosen: [Bool]) -> Totals {
+pub fn union_of(layer: Layer, is_chosen: [Bool]) -> Totals {
   require is_chosen.size == layer.size
   claim every total in 0..32 {
     has_total(result, total)

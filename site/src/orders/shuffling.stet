@@ -1,9 +1,10 @@
 // Finds a new solution that differs from the last one in a chosen number of positions.
 import ./changes {
   Costs, Layer, Totals, are_costs_for, are_layers, can_finish, changes_from, cost_at, cost_from,
-  has_total, layers_for, solutions_finish,
+  has_total, layers_for, solutions_finish, union_of,
 }
-import ./puzzle { Puzzle }
+import ./folding { folded_position, folds_of }
+import ./puzzle { Puzzle, Reprise }
 
 // How far a number of changes is from the number wanted. If any are wanted, changing nothing is
 // the worst of all, or a book that couldn't change just one page would never move.
@@ -11,13 +12,13 @@ pub spec fn miss(changes: Int, wanted: Int, length: Int) -> Int {
   if changes == 0 and wanted > 0 { length + 1 } else { (changes - wanted).abs() }
 }
 
-// `appeal` scores a page as the next of an order. It only chooses among pages that are known to
-// lead to a good answer, so no claim depends on it.
+// `appeal` scores a page for a position, given the pages that have been laid so far. It only
+// chooses among pages that are known to lead to a good answer, so no claim depends on it.
 pub fn shuffled(
   puzzle: Puzzle,
   previous: [Int?],
   wanted: Size,
-  appeal: fn([Int], Int) -> F64,
+  appeal: fn(Int, [Int], Int) -> F64,
 ) -> List<Int>? {
   proved require previous.size == puzzle.length and wanted <= puzzle.length < 32
   claim if result is some(order) { puzzle.is_solution(order) }
@@ -30,13 +31,55 @@ pub fn shuffled(
     }
   }
 
+  if puzzle.reprise is some(reprise) {
+    return shuffled_folds(puzzle, reprise, previous, wanted, appeal)
+  }
+
   costs: Costs = List.filled_by(puzzle.length, at => {
     List.filled_by(puzzle.pages, page => cost_at(previous, at, page))
   })
 
   layers = layers_for(puzzle, costs)
   total = try nearest_total(layers[0], wanted, puzzle.length)
-  walk(puzzle, costs, layers, total, appeal)
+  walk(puzzle, costs, layers, total, (laid, page) => appeal(laid.size, laid, page))
+}
+
+// Lays the pivot first, and then the rest. A page that comes back is judged at its first position.
+fn shuffled_folds(
+  puzzle: Puzzle,
+  reprise: Reprise,
+  previous: [Int?],
+  wanted: Size,
+  appeal: fn(Int, [Int], Int) -> F64,
+) -> List<Int>? {
+  proved require previous.size == puzzle.length and wanted <= puzzle.length < 32
+  proved require puzzle.reprise == reprise
+
+  folds = folds_of(puzzle, reprise)
+  costs = folded_costs(puzzle, reprise, previous)
+  layers = folds.map(fold => layers_for(fold, costs))
+  possible = layers.map(own => union_of(own[0], List.filled(puzzle.pages, true)))
+  total = try nearest_total(possible, wanted, puzzle.length)
+  pivot = best_next(puzzle, [], possible, total, (laid, page) => {
+    appeal(reprise.length - 1, laid, page)
+  })
+
+  rest = walk(folds[pivot], costs, layers[pivot], total, (laid, page) => {
+    appeal(reprise.source_of(reprise.length + laid.size), [pivot] + laid, page)
+  })
+
+  List.filled_by(puzzle.length, at => rest[folded_position(reprise, at)])
+}
+
+// A page that comes back may be a change at either of its positions, or at both.
+fn folded_costs(puzzle: Puzzle, reprise: Reprise, previous: [Int?]) -> Costs {
+  List.filled_by(puzzle.length - reprise.length, at => {
+    place = at + reprise.length
+    List.filled_by(puzzle.pages, page => {
+      cost_at(previous, place, page)
+        + if reprise.is_echo(place) { cost_at(previous, place - reprise.start, page) } else { 0 }
+    })
+  })
 }
 
 // The possible number of changes that misses `wanted` by least.
