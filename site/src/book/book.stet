@@ -79,6 +79,16 @@ pub fn Book.shuffle(edit self, nervousness: Nervousness, seed: Int) {
     }
   }
 
+  // Nor does it move the other place of a bookmarked page that comes back.
+  claim if old @waltz is some(before) and @manuscript.form.reprise is some(reprise) {
+    @waltz is some(after) and every at in 0..reprise.length {
+      if @manuscript.bookmarks[at] is not none
+          or @manuscript.bookmarks[reprise.start + at] is not none {
+        after[at] == before[at] and after[reprise.start + at] == before[reprise.start + at]
+      }
+    }
+  }
+
   self = Book(@manuscript, @positions(), nervousness, seed)
 }
 

@@ -25,6 +25,9 @@ pub fn next_cue(open_book: Book, heard: [Page]) -> Cue {
       and (if heard.last() is some(last) { manuscript.rules.may_repeat or page != last })
       and (if manuscript.bookmarks[heard.size] is some(held) { page == manuscript.pages[held] })
       and (if manuscript.form.chords[heard.size] is some(chord) { page.bar.chord == chord })
+      and (if manuscript.form.reprise is some(reprise) and reprise.is_echo(heard.size) {
+        page == heard[heard.size - reprise.start]
+      })
   }
 
   if heard.size >= bars_in_waltz { return :finished }

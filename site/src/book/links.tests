@@ -54,3 +54,13 @@ test "a link's order is mended, even if it names no page" {
   opened = forged(`"order":[0,0,`, `"order":[-1,99,`) else panic("it was refused")
   expect opened.manuscript == triangle() and opened.positions()[0] == 0
 }
+
+test "a link's reprise has 1 to 8 bars, comes after them, and ends by bar 16" {
+  for bars in [Int.min_value(), -1, 0, 1, 4, 8, 9, Int.max_value()] {
+    for start in [Int.min_value(), -1, 0, 1, 3, 4, 8, 9, 12, 13, 15, 16, Int.max_value()] {
+      reprise = json.fill(`{"length":?,"start":?}`, bars, start)
+      expect (forged(`"chords":`, `"reprise":` + reprise + `,"chords":`) is not none)
+        == (1 <= bars <= 8 and bars <= start <= 16 - bars)
+    }
+  }
+}

@@ -46,9 +46,13 @@ pub spec fn Manuscript.is_waltz(self, order: [Int]) -> Bool {
     and (every at in 0..16 {
       if @form.chords[at] is some(chord) { @pages[order[at]].bar.chord == chord }
     })
+    and if @form.reprise is some(reprise) {
+      every at in 0..reprise.length { order[reprise.start + at] == order[at] }
+    }
 }
 
-// Whether some pages in a row break none of those rules, if they begin at the position `first`.
+// Whether some pages in a row break none of those rules, leaving aside the reprise, if they begin
+// at the position `first`.
 pub spec fn Manuscript.is_passage(self, first: Int, passage: [Int]) -> Bool {
   0 <= first <= 16 - passage.size
     and (every at in 0..passage.size { 0 <= passage[at] < @pages.size })
@@ -72,7 +76,7 @@ fn Manuscript.can_stand(self, at: Int, page: Int) -> Bool {
 }
 
 pub fn Manuscript.puzzle(self) -> Puzzle {
-  claim result.pages == @pages.size and result.length == 16
+  claim result.pages == @pages.size and result.length == 16 and result.reprise == @form.reprise
   claim every order: List<Int> { result.is_solution(order) == @is_waltz(order) }
   claim every first in 0..16 {
     every passage: List<Int> {
@@ -86,6 +90,7 @@ pub fn Manuscript.puzzle(self) -> Puzzle {
     length: bars_in_waltz,
     joins: List.filled_by(size, from => List.filled_by(size, to => @can_follow(from, to))),
     fits: List.filled_by(bars_in_waltz, at => List.filled_by(size, page => @can_stand(at, page))),
+    reprise: @form.reprise,
   }
 }
 
@@ -112,7 +117,7 @@ pub fn Manuscript.bare(self) -> Manuscript {
 }
 
 pub spec fn Manuscript.is_bare(self) -> Bool {
-  every at in 0..16 { @bookmarks[at] is none and @form.chords[at] is none }
+  @form.reprise is none and every at in 0..16 { @bookmarks[at] is none and @form.chords[at] is none }
 }
 
 // Holds a page at a position, or with none, frees the position.

@@ -1,5 +1,7 @@
 import ../music/bars { written }
 import ../music/joins { Rules }
+import ../orders/puzzle { Reprise }
+import ./form { Form }
 import ./manuscript { Manuscript, Page }
 import ./starter { starter }
 
@@ -35,4 +37,22 @@ pub fn with_hermit() -> Manuscript {
   }
 
   Manuscript { pages: starter.pages + [hermit], rules: Rules { leap: 2 } }
+}
+
+// The first bars come back at a bar, counting from 1.
+pub fn back_at(bars: Int, bar: Int) -> Form {
+  Form { reprise: Reprise { length: bars, start: bar - 1 } }
+}
+
+pub fn starter_in(form: Form) -> Manuscript { Manuscript { ..starter, form } }
+
+// Pages that are each a single A4 over Am, and are tagged both ways.
+pub fn all_alike(names: [Text]) -> Manuscript {
+  Manuscript { pages: names.map(name => Page { ..opening(name, "A....."), is_ending: true }) }
+}
+
+// As many of those as a book holds, in every order.
+pub fn fullest() -> Manuscript {
+  names = List.filled_by(64, page => "Page {page + 1}")
+  Manuscript { ..all_alike(names), rules: Rules { may_repeat: true } }
 }

@@ -9,8 +9,20 @@ pub type Taste { pages: List<Page>, previous: List<Int?>, restless: List<Int>, r
 // otherwise the changes would all be spent near the start.
 pub fn Taste.new(manuscript: Manuscript, previous: [Int?], changes: Size, seed: Int) -> Taste {
   var rng = random.new(seed)
-  free = all_positions.filter(at => manuscript.bookmarks[at] is none)
-  restless = rng.sample(free, changes)
+  sources = all_positions.map(at => manuscript.form.source_of(at))
+  held = all_positions.filter(at => manuscript.bookmarks[at] is not none).map(at => sources[at])
+  free = all_positions.filter(at => sources[at] == at and not held.has(at))
+
+  // A bar that comes back counts twice, so it may not fit, and there's a spare for each.
+  spares = manuscript.form.reprise?.length else 0
+  var restless = List<Int>(), left = Int(changes)
+  for at in rng.sample(free, changes + spares) {
+    bars = sources.count(source => source == at)
+    if bars > left { continue }
+    restless.push(at)
+    left -= bars
+  }
+
   Taste { pages: copy manuscript.pages, previous, restless, rng }
 }
 
