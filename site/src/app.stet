@@ -4,6 +4,7 @@ import ./sound/band { Band }
 import ./sound/synth { Synth }
 import ./state/drafting
 import ./views/editor { Editor }
+import ./views/form { FormPanel }
 import ./views/rules { RulesPanel }
 import ./views/shelf { Shelf }
 import ./views/stage { Stage }
@@ -23,6 +24,7 @@ view Page() {
     </header>
     <Stage/>
     <Waltz/>
+    <FormPanel/>
     <div class="workshop"><RulesPanel/><Shelf/></div>
     if drafting.current is some(draft) { <Editor draft={draft}/> }
     <dialog.ConfirmDialog/>

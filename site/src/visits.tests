@@ -1,6 +1,6 @@
 // What the page tests share.
 import json
-import test_tabs { BrowserTab, css, open_blank_tab }
+import test_tabs { BrowserTab, css, open_blank_tab, role }
 import ./book/manuscript { Manuscript, all_positions }
 import ./music/bars { Bar }
 import ./sound/band { Band, Manner }
@@ -23,6 +23,36 @@ pub fn differences(before: [Text], after: [Text]) -> List<Text> {
 
 // The button that bookmarks a bar, counting from 1.
 pub fn place(bar: Int) -> Text { css("#waltz li:nth-child({bar}) .place") }
+
+pub fn choose_reprise(tab: BrowserTab, bars: Int, bar: Int) {
+  tab.click(css("#reprise"))
+  tab.click(if bars == 1 { "Bar 1" } else { "Bars 1 to {bars}" })
+  tab.click("back at bar {bar}")
+}
+
+// The option is a chord's symbol, with its mark if it has one, or else "Any chord".
+pub fn choose_chord(tab: BrowserTab, bar: Int, option: Str) {
+  tab.click("Chord for bar {bar}")
+  tab.click(role(:option, option))
+}
+
+// What a bar's menu offers.
+pub fn choices_at(tab: BrowserTab, bar: Int) -> List<Text> {
+  tab.click("Choose the page for bar {bar}")
+  choices = tab.texts(role(:menuitem))
+  tab.press("escape")
+  choices
+}
+
+// The reprise, and then each bar that has a chord asked of it.
+pub fn form_in(tab: BrowserTab) -> List<Text> { tab.texts(css("#reprise, #form .asked")) }
+
+pub fn link_from(tab: BrowserTab) -> Text {
+  tab.click("Book")
+  tab.click("Copy a link to this book")
+  link = tab.copied() else panic("nothing was copied")
+  "/#{link.cut('#').1 else ""}"
+}
 
 pub data Silence {}
 

@@ -2,6 +2,7 @@
 import big { Nat }
 import json { Json }
 import ../music/bars { Bar }
+import ../music/chords { Chord }
 import ../music/joins { Rules }
 import ../orders/counting { count_solutions, solutions_from }
 import ../orders/puzzle { Puzzle }
@@ -129,6 +130,10 @@ pub fn Manuscript.with_bookmark(self, at: Position, page: Int?) -> Manuscript {
   var bookmarks = @bookmarks
   bookmarks[at] = page
   Manuscript { ..self, bookmarks }
+}
+
+pub fn Manuscript.with_chord(self, at: Position, chord: Chord?) -> Manuscript {
+  Manuscript { ..self, form: @form.with_chord(at, chord) }
 }
 
 // Replaces the page at an index, or adds one if the index is just past the last.

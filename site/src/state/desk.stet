@@ -4,10 +4,13 @@ import extra/undo
 import widgets/dialog
 import widgets/toasts
 import ../book/book { Book }
+import ../book/form { Form }
 import ../book/lacks { lacks_of }
 import ../book/manuscript { Manuscript, Position, all_positions, bars_in_waltz }
 import ../book/starter { starter }
+import ../music/chords { Chord }
 import ../music/joins { Leap, Rules }
+import ../orders/puzzle { Reprise }
 import ./settings
 
 pub data Shuffle { wanted: Int, changed: List<Int> }
@@ -72,6 +75,12 @@ pub fn set_leap(leap: Leap) {
 }
 
 pub fn set_rules(rules: Rules) { revise(Manuscript { ..@manuscript, rules }) }
+
+pub fn set_form(form: Form) { revise(Manuscript { ..@manuscript, form }) }
+
+pub fn set_reprise(reprise: Reprise?) { set_form(Form { ..@manuscript.form, reprise }) }
+
+pub fn set_chord(at: Position, chord: Chord?) { revise(@manuscript.with_chord(at, chord)) }
 
 // Returns false, and leaves the edit unmade, if another tab turns out to have changed the book.
 pub fn revise(revision: Manuscript) -> ignorable Bool {

@@ -1,18 +1,11 @@
 import codec
 import json
-import test_tabs { BrowserTab, open_tab, wait }
+import test_tabs { open_tab, wait }
 import ../book/samples { mended_names, misnamed, triangle }
 import ../music/bars { written }
-import ../visits { count_in, open_with, pages_in, waltz_in }
+import ../visits { count_in, link_from, open_with, pages_in, waltz_in }
 
 with test_tabs
-
-fn link_from(tab: BrowserTab) -> Text {
-  tab.click("Book")
-  tab.click("Copy a link to this book")
-  link = tab.copied() else panic("nothing was copied")
-  "/#{link.cut('#').1 else ""}"
-}
 
 test "a link opens the same book at the same waltz, and only once" {
   mine = open_with(triangle().with_bookmark(1, 1))

@@ -1,6 +1,7 @@
 // Numbers put into words.
 import ../music/bars { Bar }
 import ../music/joins { leap_between }
+import ../orders/puzzle { Reprise }
 
 // Puts commas in a run of digits, which may be too long for an Int.
 pub fn grouped(digits: Str) -> Text {
@@ -43,4 +44,11 @@ pub fn join_in_words(from: Bar, to: Bar) -> Text {
   size = leap.abs().with_noun("semitone", "semitones")
   move = if leap == 0 { "on the same note" } else if leap > 0 { "up {size}" } else { "down {size}" }
   "from {from.chord.symbol}, {move}"
+}
+
+pub fn first_bars(length: Int) -> Text { if length == 1 { "Bar 1" } else { "Bars 1 to {length}" } }
+
+pub fn reprise_in_words(chosen: Reprise?) -> Text {
+  reprise = chosen else return "No reprise"
+  "{first_bars(reprise.length)} back at bar {reprise.start + 1}"
 }

@@ -1,0 +1,128 @@
+import test_tabs { css, open_tab, role, wait }
+import ../book/form { Form }
+import ../book/manuscript { Manuscript }
+import ../book/samples { all_alike, back_at, fullest, starter_in }
+import ../sound/band { Band }
+import ../visits {
+  Silence, choices_at, choose_chord, choose_reprise, count_in, differences, form_in, link_from,
+  open_with, place, waltz_in,
+}
+
+with test_tabs, Band = Silence {}
+
+test "four bars come back at bar 9, through every shuffle" {
+  tab = open_tab("/")
+  expect count_in(tab) == "14,619,984,946,324" and form_in(tab) == ["No reprise"]
+  choose_reprise(tab, 4, 9)
+  expect count_in(tab) == "1,414,697,185" and form_in(tab) == ["Bars 1 to 4 back at bar 9"]
+  expect choices_at(tab, 9) == ["Candle (Am)", "Moth (Am)", "Key (Am)"]
+  for nervousness in [1, 5, 11, 16] {
+    expect waltz_in(tab)[8..12] == waltz_in(tab)[..4]
+    tab.type("Nervousness", "{nervousness}")
+    tab.click("Shuffle now")
+  }
+
+  expect waltz_in(tab)[8..12] == waltz_in(tab)[..4]
+}
+
+test "a chord that would leave no waltz is marked, and can be chosen" {
+  tab = open_with(starter_in(back_at(4, 9)))
+  tab.click("Chord for bar 15")
+  marked = ["F", "G", "B°", "A7", "B7", "B♭"].map(symbol => "{symbol} (leaves no waltz)")
+  expect tab.texts(role(:option))
+    == ["Any chord", "Am", "Dm", "E7", marked[0], marked[1], "C"] + marked[2..]
+  tab.click("G (leaves no waltz)")
+  expect count_in(tab) == "0"
+  choose_chord(tab, 15, "Any chord")
+  expect count_in(tab) == "1,414,697,185"
+}
+
+const classic_in_words: List<Text> = ["Bars 1 to 4 back at bar 9", "8 E7", "15 E7"]
+
+test "Classic replaces the form, and a reload, a link and another tab all have it" {
+  tab = open_with(starter_in(back_at(2, 5).with_chord(2, :d_minor)))
+  other = open_tab("/")
+  tab.click("Classic")
+  expect count_in(other) == "104,802,422" and form_in(other) == classic_in_words
+  tab.click("Shuffle now")
+  waltz = waltz_in(tab)
+  friend = open_tab(link_from(tab), browser: "friend")
+  wait(1s)
+  tab.reload()
+  for shown in [tab, friend] {
+    expect count_in(shown) == "104,802,422" and form_in(shown) == classic_in_words
+    expect waltz_in(shown) == waltz
+  }
+}
+
+test "the form can be lifted whole or by the piece, which moves no page and can be undone" {
+  tab = open_tab("/")
+  tab.click("Classic")
+  waltz = waltz_in(tab)
+  tab.click(css("#reprise"))
+  tab.click("None")
+  expect count_in(tab) == "805,738,833,440" and form_in(tab) == ["No reprise", "8 E7", "15 E7"]
+  tab.click("Undo")
+  expect count_in(tab) == "104,802,422"
+  tab.click("Lift the whole form")
+  expect count_in(tab) == "14,619,984,946,324" and waltz_in(tab) == waltz
+}
+
+test "a bookmark in the reprise binds both places, but is only where it was put" {
+  tab = open_with(starter_in(back_at(4, 9)))
+  tab.click("Choose the page for bar 10")
+  tab.click("Mist (F)")
+  expect count_in(tab) == "22,801,904" and tab.is_visible("waltzes with your 1 bookmark")
+  expect tab.is_visible("and 1,414,697,185 without")
+  tab.type("Nervousness", "16")
+  for _ in 0..4 {
+    tab.click("Shuffle now")
+    expect waltz_in(tab)[1] == "Mist" and waltz_in(tab)[9] == "Mist"
+  }
+
+  expect choices_at(tab, 2) == ["Mist (F)"] and choices_at(tab, 1) == ["Candle (Am)", "Moth (Am)"]
+  expect choices_at(tab, 10).size > 1
+  expect tab.attribute(place(2), "aria-pressed") == "false" and tab.count(css(".ribbon")) == 1
+
+  // Bar 2's own bookmark comes and goes, and leaves bar 10's.
+  tab.click(place(2))
+  tab.click(place(2))
+  expect count_in(tab) == "22,801,904"
+  tab.click(each(place(10), "Lift all bookmarks"))
+  expect count_in(tab) == "1,414,697,185"
+}
+
+test "only a reprise that ends by bar 16 can be chosen" {
+  tab = open_tab("/")
+  (bars, first, last) = each(("Bar 1", 2, 16), ("Bars 1 to 4", 5, 13), ("Bars 1 to 8", 9, 9))
+  tab.click(css("#reprise"))
+  expect tab.texts(role(:menuitem)).last() == "Bars 1 to 8"
+  tab.click(bars)
+  expect tab.texts(role(:menuitemradio))[1..]
+    == List.filled_by(last - first + 1, later => "back at bar {first + later}")
+}
+
+test "a changed page in the reprise counts twice on the dial" {
+  var manuscript = Manuscript { ..all_alike(["X", "Y", "Z"]), form: back_at(8, 9) }
+  for at, page in [1, 0, 1, 0, 1, 2, 1] { manuscript = manuscript.with_bookmark(at + 1, page) }
+  tab = open_with(manuscript)
+  expect count_in(tab) == "2"
+  tab.type("Nervousness", "1")
+  for _ in 0..3 {
+    before = waltz_in(tab)
+    tab.click("Shuffle now")
+    expect differences(before, waltz_in(tab)) == ["1", "9"]
+    expect tab.is_visible("The last shuffle changed 2 pages, as no waltz differed by just 1.")
+  }
+}
+
+test "the count of a full book is exact under a form" {
+  expect count_in(open_with(Manuscript { ..fullest(), form: back_at(4, 9) }))
+    == "4,722,366,482,869,645,213,696"
+}
+
+test "the editor counts only the waltzes that have the form" {
+  tab = open_with(starter_in(classic))
+  tab.click("Rewrite Owl")
+  expect tab.has_text(css(".outlook"), "Waltzes if you keep it: 104,802,422")
+}
