@@ -1,4 +1,4 @@
-import test_tabs { css, open_tab, role, wait }
+import test_tabs { BrowserTab, css, open_tab, role, wait }
 import ../book/form { Form }
 import ../book/manuscript { Manuscript }
 import ../book/samples { all_alike, back_at, fullest, starter_in }
@@ -125,4 +125,21 @@ test "the editor counts only the waltzes that have the form" {
   tab = open_with(starter_in(classic))
   tab.click("Rewrite Owl")
   expect tab.has_text(css(".outlook"), "Waltzes if you keep it: 104,802,422")
+}
+
+fn marks_in(tab: BrowserTab) -> List<Text> {
+  List.filled_by(16, at => tab.texts(css("#waltz li:nth-child({at + 1}) .marks > *")).join(", "))
+}
+
+test "the waltz shows its reprise and the chords that are asked of it, on a phone too" {
+  tab = open_with(starter_in(classic.with_chord(9, :d_minor)))
+  tab.resize(each(1280, 360), 740)
+  expect marks_in(tab) == [
+    "theme", "theme", "theme", "theme", "", "", "", "must be E7",
+    "reprise", "reprise, must be Dm", "reprise", "reprise", "", "", "must be E7", "",
+  ]
+  expect not tab.overflows_horizontally(css("html"))
+  expect not tab.overflows_horizontally(css("#waltz li:nth-child(10) .marks"))
+  tab.click("Lift the whole form")
+  expect marks_in(tab).all(marks => marks.is_empty())
 }

@@ -25,6 +25,12 @@ li { position: relative; margin: 0; }
   background: var(--ribbon);
 }
 
+.marks { display: flex; gap: 0.2rem; margin: 0; font-size: 0.85rem; line-height: 1.3; text-align: center; }
+.marks > * { margin-top: 0.3rem; padding: 0 0.3rem; border: 1px solid; border-radius: 0.3rem; }
+.theme, .reprise { flex: 1; color: #a9c9ff; }
+.reprise { border-color: #a9c9ff; background: #a9c9ff; color: var(--night); }
+.asked { margin-left: auto; border-color: var(--gold); background: var(--gold); color: var(--night); }
+
 .stumped {
   display: grid;
   justify-items: center;
@@ -57,5 +63,7 @@ li { position: relative; margin: 0; }
   ol :global(.leaf) { padding: 0.3rem 0.25rem 0.15rem; font-size: 0.8rem; }
   ol :global(.sigil) { display: none; }
   .chooser { gap: 0; font-size: 0.8rem; }
+  .marks { font-size: 0.7rem; }
+  .marks > * { padding: 0 0.15rem; }
   .ribbon { right: 0.2rem; width: 0.8rem; }
 }

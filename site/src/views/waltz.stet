@@ -1,4 +1,4 @@
-// The sixteen pages of the waltz, in order, and their bookmarks.
+// The sixteen pages of the waltz, in order, with their bookmarks and their form.
 import icons { Icon }
 import widgets/menus
 import ../book/manuscript { Page, Position, bars_in_waltz }
@@ -53,7 +53,26 @@ view Place(at: Position, page: Page) {
       <span class="flutter" key={page.name} style.--position={at}><Leaf page={page}/></span>
       if is_bookmarked { <span class="ribbon"></span> }
     </button>
+    <FormMarks at={at}/>
   </li>
+}
+
+// What the form asks of a bar.
+view FormMarks(at: Position) {
+  form = desk.manuscript.form
+
+  <p class="marks">
+    if form.reprise is some(reprise) {
+      if at < reprise.length {
+        <i class="theme">"theme"</i>
+      } else if reprise.is_echo(at) {
+        <i class="reprise">"reprise"</i>
+      }
+    }
+    if form.chords[at] is some(chord) {
+      <b class="asked"><span class="sr-only">"must be "</span>{chord.symbol}</b>
+    }
+  </p>
 }
 
 // The pages that could be bookmarked at a position, given the other bookmarks.
