@@ -1,6 +1,7 @@
 // What the form and the bookmarks leave possible.
 import ../music/chords { Chord }
 import ../orders/places { places_in }
+import ./lacks { is_in_a_waltz }
 import ./manuscript { Manuscript, Position }
 
 pub spec fn has_waltz(manuscript: Manuscript) -> Bool {
@@ -20,4 +21,27 @@ pub fn chords_for(manuscript: Manuscript, at: Position) -> List<Chord> {
   }
 
   chords
+}
+
+pub type Blame = pages_and_rules | form | bookmarks
+
+// What's at fault in a book that has no waltz.
+pub fn blame_for(manuscript: Manuscript) -> Blame {
+  claim (result == :pages_and_rules) == not has_waltz(manuscript.bare())
+  claim (result == :form)
+    == (has_waltz(manuscript.bare()) and not has_waltz(manuscript.without_bookmarks()))
+
+  if not used_pages(manuscript.bare()).has(true) { return :pages_and_rules }
+  if not used_pages(manuscript.without_bookmarks()).has(true) { return :form }
+  :bookmarks
+}
+
+// For each page, whether some waltz has it.
+fn used_pages(manuscript: Manuscript) -> List<Bool> {
+  claim result.size == manuscript.pages.size
+  claim every page in 0..result.size { result[page] == is_in_a_waltz(manuscript, page) }
+  claim result.has(true) == has_waltz(manuscript)
+
+  places = places_in(manuscript.puzzle())
+  List.filled_by(manuscript.pages.size, page => places.any(row => row[page]))
 }

@@ -1,7 +1,8 @@
 import test_tabs { BrowserTab, css, open_tab, role, wait }
 import ../book/form { Form }
 import ../book/manuscript { Manuscript }
-import ../book/samples { all_alike, back_at, fullest, starter_in }
+import ../book/samples { all_alike, back_at, fullest, starter_in, triangle }
+import ../music/joins { Rules }
 import ../sound/band { Band }
 import ../visits {
   Silence, choices_at, choose_chord, choose_reprise, count_in, differences, form_in, link_from,
@@ -142,4 +143,44 @@ test "the waltz shows its reprise and the chords that are asked of it, on a phon
   expect not tab.overflows_horizontally(css("#waltz li:nth-child(10) .marks"))
   tab.click("Lift the whole form")
   expect marks_in(tab).all(marks => marks.is_empty())
+}
+
+test "bookmarks that clash with a new reprise are kept, and blamed" {
+  tab = open_with(starter_in(Form {}).with_bookmark(0, 0).with_bookmark(8, 2))
+  expect count_in(tab) == "519,770,007,744"
+  choose_reprise(tab, 4, 9)
+  expect count_in(tab) == "0" and form_in(tab) == ["Bars 1 to 4 back at bar 9"]
+  expect tab.has_text(role(:alert), "No waltz fits these bookmarks.")
+  expect tab.texts(css(".stumped button"))
+    == ["Lift Candle from bar 1", "Lift Key from bar 9", "Lift the reprise"]
+  tab.click("Lift Key from bar 9")
+  expect count_in(tab) == "213,584,857"
+}
+
+test "a form that allows no waltz is blamed, even beside a bookmark that allows none" {
+  form = each(
+    Form {}.with_chord(3, :b_seventh),
+    back_at(1, 16),
+    back_at(1, 2),
+    back_at(4, 9).with_chord(1, :d_minor).with_chord(9, :e_seventh),
+  )
+  tab = open_with(starter_in(form).with_bookmark(0, each(none, some(20))))
+  expect count_in(tab) == "0" and tab.has_text(role(:alert), "No waltz has this form.")
+}
+
+test "pages and rules that allow no waltz are blamed before the form" {
+  tab = open_with(Manuscript { ..triangle(), rules: Rules { leap: 2 }, form: classic })
+  expect tab.has_text(role(:alert), "No sixteen bars lead from an opening to an ending.")
+}
+
+test "with no waltz left, each piece of the form can be lifted by itself" {
+  tab = open_with(starter_in(back_at(4, 9).with_chord(1, :d_minor).with_chord(9, :e_seventh)))
+  (lift, left) = each<(Text, List<Text>)>(
+    ("Lift the reprise", ["No reprise", "2 Dm", "10 E7"]),
+    ("Lift the chord Dm from bar 2", ["Bars 1 to 4 back at bar 9", "10 E7"]),
+    ("Lift the chord E7 from bar 10", ["Bars 1 to 4 back at bar 9", "2 Dm"]),
+    ("Lift the whole form", ["No reprise"]),
+  )
+  tab.click(lift)
+  expect form_in(tab) == left and waltz_in(tab).size == 16
 }

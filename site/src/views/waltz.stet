@@ -2,6 +2,7 @@
 import icons { Icon }
 import widgets/menus
 import ../book/manuscript { Page, Position, bars_in_waltz }
+import ../book/prospects { blame_for }
 import ../orders/places { places_in }
 import ../state/desk
 import ../state/player
@@ -88,6 +89,8 @@ view Choices(at: Position) {
 }
 
 view NoWaltz() {
+  form = desk.manuscript.form
+
   <div class="stumped">
     <p role="alert">{why_no_waltz()}</p>
     <div class="row">
@@ -95,6 +98,15 @@ view NoWaltz() {
         page = desk.manuscript.bookmarks[at] else continue
         <button on.click={desk.toggle_bookmark(at)}>
           <Icon name={icons.bookmark_x}/>"Lift {desk.manuscript.pages[page].name} from bar {at + 1}"
+        </button>
+      }
+      if form.reprise is not none {
+        <button on.click={desk.set_reprise(none)}><Icon name={icons.x}/>"Lift the reprise"</button>
+      }
+      for at in 0..bars_in_waltz {
+        chord = form.chords[at] else continue
+        <button on.click={desk.set_chord(at, none)}>
+          <Icon name={icons.x}/>"Lift the chord {chord.symbol} from bar {at + 1}"
         </button>
       }
     </div>
@@ -109,9 +121,12 @@ fn why_no_waltz() -> Text {
     "The book can't begin. Tag a page as an opening."
   } else if not pages.any(page => page.is_ending) {
     "The book can't finish. Tag a page as an ending."
-  } else if desk.unmarked_count.is_zero() {
-    "No sixteen bars lead from an opening to an ending. Loosen the rules, or write more pages."
   } else {
-    "No waltz fits these bookmarks. Lift some, or take back your last change."
+    match blame_for(desk.manuscript) {
+      :pages_and_rules =>
+        "No sixteen bars lead from an opening to an ending. Loosen the rules, or write more pages."
+      :form => "No waltz has this form. Lift some of it, or take back your last change."
+      :bookmarks => "No waltz fits these bookmarks. Lift some, or take back your last change."
+    }
   }
 }
