@@ -1,6 +1,7 @@
 // What the form and the bookmarks leave possible.
 import ../music/chords { Chord }
 import ../orders/places { places_in }
+import ./form { Form }
 import ./lacks { is_in_a_waltz }
 import ./manuscript { Manuscript, Position }
 
@@ -34,6 +35,26 @@ pub fn blame_for(manuscript: Manuscript) -> Blame {
   if not used_pages(manuscript.bare()).has(true) { return :pages_and_rules }
   if not used_pages(manuscript.without_bookmarks()).has(true) { return :form }
   :bookmarks
+}
+
+// For each page, whether it's the form that keeps it out of every waltz, bookmarks aside. A form
+// that allows no waltz at all isn't held against any page.
+pub fn misfits_in(manuscript: Manuscript) -> List<Bool> {
+  spec free = manuscript.without_bookmarks()
+  claim result.size == manuscript.pages.size
+  claim every page in 0..result.size {
+    result[page]
+      == (has_waltz(free)
+        and is_in_a_waltz(manuscript.bare(), page)
+        and not is_in_a_waltz(free, page))
+  }
+
+  size = manuscript.pages.size
+  if manuscript.form == Form {} { return List.filled(size, false) }
+  in_form = used_pages(manuscript.without_bookmarks())
+  if not in_form.has(true) { return List.filled(size, false) }
+  usable = used_pages(manuscript.bare())
+  List.filled_by(size, page => usable[page] and not in_form[page])
 }
 
 // For each page, whether some waltz has it.

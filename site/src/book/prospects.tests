@@ -1,4 +1,3 @@
-import ./form { Form }
 import ./samples { back_at, starter_in }
 
 test "a chord is possible just when asking for it leaves a count above 0" {

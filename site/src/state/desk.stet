@@ -7,6 +7,7 @@ import ../book/book { Book }
 import ../book/form { Form }
 import ../book/lacks { lacks_of }
 import ../book/manuscript { Manuscript, Position, all_positions, bars_in_waltz }
+import ../book/prospects { misfits_in }
 import ../book/starter { starter }
 import ../music/chords { Chord }
 import ../music/joins { Leap, Rules }
@@ -39,6 +40,7 @@ pub live unmarked = @manuscript.without_bookmarks()
 pub live unmarked_count = @unmarked.count_waltzes()
 live bare = @manuscript.bare()
 pub live lacks = lacks_of(@bare)
+pub live misfits = misfits_in(@unmarked)
 
 task report_unreadable_book {
   run while @saved.is_unreadable

@@ -4,11 +4,19 @@ import test_tabs { BrowserTab, css, open_tab, wait }
 import ../book/links { pack }
 import ../book/samples { plain, triangle }
 import ../sound/band { Band }
-import ../visits { Silence, open_with, pages_in, place }
+import ../visits { Silence, choose_chord, choose_reprise, form_in, open_with, pages_in, place }
 
 with test_tabs, Band = Silence {}
 
-type Edit = add_page | tag_page | tear_out | bookmark | set_leap | set_rule
+type Edit =
+  | add_page
+  | tag_page
+  | tear_out
+  | bookmark
+  | set_leap
+  | set_rule
+  | set_reprise
+  | set_chord
 
 // Each of these can be made in any book whose second page isn't an ending.
 fn make(tab: BrowserTab, change: Edit) {
@@ -20,6 +28,8 @@ fn make(tab: BrowserTab, change: Edit) {
     :bookmark => tab.click(place(2))
     :set_leap => tab.type("Widest leap", "9")
     :set_rule => tab.click("A page may follow itself")
+    :set_reprise => choose_reprise(tab, 2, 9)
+    :set_chord => choose_chord(tab, 3, "Am")
   }
 }
 
@@ -27,11 +37,12 @@ fn press_all(tab: BrowserTab, labels: [Text]) {
   for label in labels { tab.click(label) }
 }
 
-// The pages, bookmarks and rules that a tab shows.
-fn work_in(tab: BrowserTab) -> (List<Text>, List<Text>, Text, Bool) {
+// The pages, bookmarks, form and rules that a tab shows.
+fn work_in(tab: BrowserTab) -> (List<Text>, List<Text>, List<Text>, Text, Bool) {
   (
     tab.texts(css("#pages .leaf")),
     tab.texts(css("#waltz [aria-pressed=true] .name")),
+    form_in(tab),
     tab.value("Widest leap"),
     tab.is_checked("A page may follow itself"),
   )
@@ -174,6 +185,7 @@ test "however and whenever a saved book is damaged, the page says so and keeps i
     (`"a_minor"`, `"a_major"`),
     (`"leap":4`, `"leap":22`),
     (`"bookmarks":[null,`, `"bookmarks":[3,`),
+    (`"form":{`, `"form":{"reprise":{"length":4,"start":13},`),
   )
   damaged = json.encode(triangle()).replace_first(part, by)
   tab = open_with(triangle())
@@ -198,4 +210,20 @@ test "whatever another tab has done, Tear out is only offered if it takes the pa
     first.click("Tear out")
     expect pages_in(second) == others
   }
+}
+
+test "a book that was saved before there were forms opens with none" {
+  tab = open_tab("/")
+  older = json.encode(triangle()).replace(`,"form":` + json.encode(Form {}), "")
+  expect not older.contains("form")
+  tab.store(:local, "manuscript", older, is_heard: false)
+  tab.reload()
+  expect pages_in(tab) == ["Dawn", "Noon", "Dusk"] and form_in(tab) == ["No reprise"]
+}
+
+test "the first book and a blank one come back with no form" {
+  tab = open_tab("/")
+  press_all(tab, ["Classic", "Book", each("Start a blank book", "Bring back the first book")])
+  tab.click("Replace my book")
+  expect form_in(tab) == ["No reprise"]
 }

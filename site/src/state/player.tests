@@ -4,7 +4,7 @@ import ../book/samples { plain, triangle }
 import ../book/starter { starter }
 import ../music/bars { Bar }
 import ../music/joins { Rules }
-import ../visits { Silence, bars_heard, differences, open_with, waltz_in }
+import ../visits { Silence, bars_heard, choose_reprise, differences, open_with, waltz_in }
 
 with test_tabs, Band = Silence {}
 
@@ -111,4 +111,25 @@ test "a waltz plays on when another tab tears out a page that isn't in it" {
   second.click("Tear out")
   wait(13s)
   expect waltz_in(first) == waltz and bars_heard() == bars_named(waltz)
+}
+
+test "a reprise that's still to come is played without a break, and in the next waltz too" {
+  tab = open_with(Manuscript { ..triangle(), rules: Rules { may_repeat: true } })
+  start_playing(tab)
+  wait(2.5s)
+  choose_reprise(tab, 4, 9)
+  wait(31s)
+  heard = bars_heard()
+  expect heard.size == 32 and Band.hush.calls.size == 0
+  expect heard[8..12] == heard[..4] and heard[24..28] == heard[16..20]
+}
+
+test "a reprise that would change bars already heard starts the waltz over" {
+  tab = open_with(triangle().with_bookmark(2, 1))
+  tab.click("Lift all bookmarks")
+  start_playing(tab)
+  wait(3.5s)
+  choose_reprise(tab, 1, 3)
+  wait(17s)
+  expect waltz_in(tab)[2] == "Dawn" and bars_heard()[4..] == bars_named(waltz_in(tab))
 }

@@ -1,7 +1,8 @@
 import codec
 import json
 import test_tabs { open_tab, wait }
-import ../book/samples { mended_names, misnamed, triangle }
+import ../book/book { Book }
+import ../book/samples { back_at, mended_names, misnamed, starter_in, triangle }
 import ../music/bars { written }
 import ../visits { count_in, link_from, open_with, pages_in, waltz_in }
 
@@ -36,6 +37,16 @@ test "a link that was cut short changes nothing" {
   expect count_in(tab) == "10,923"
 }
 
+test "a link that has four bars back at bar 14 is damaged" {
+  packed = pack(Book.fresh(starter_in(back_at(4, 13)), 1))
+  parcel = codec.from_base64(packed) else panic("it isn't base64")
+  tab = open_with(triangle())
+  tab.visit("/#book={codec.base64_url(parcel.replace(`"start":12`, `"start":13`))}")
+  wait(1s)
+  expect tab.is_visible("That link is damaged, so your book is as it was.")
+  expect count_in(tab) == "10,923"
+}
+
 test "a link's pages get names of their own, so the one that's pressed is the one torn out" {
   manuscript = misnamed().with_bookmark(1, 1)
   parcel = `{"manuscript":`
@@ -61,4 +72,13 @@ test "the MIDI file has this waltz, at the chosen tempo" {
   tab.click("Save this waltz as MIDI")
   waltz = List.filled_by(16, at => written(:a_minor, if at % 2 == 0 { "A....." } else { "c....." }))
   expect tab.downloads().map(file => file.body) == [midi_file(waltz, 100)]
+}
+
+test "the MIDI file has the form" {
+  tab = open_tab("/")
+  for label in ["Classic", "Book", "Save this waltz as MIDI"] { tab.click(label) }
+  pages = starter_in(back_at(4, 9)).pages
+  waltz = waltz_in(tab).filter_map(name => pages.first_where(page => page.name == name)?.bar)
+  expect waltz[8..12] == waltz[..4] and waltz[7].chord == :e_seventh
+  expect tab.downloads().map(file => file.body) == [midi_file(waltz, 160)]
 }

@@ -38,6 +38,13 @@ test "a chord that would leave no waltz is marked, and can be chosen" {
   expect count_in(tab) == "1,414,697,185"
 }
 
+// The pages that are marked "Not in this form".
+fn misfits_in(tab: BrowserTab) -> List<Text> {
+  names = tab.texts(css(".misfit .name"))
+  expect tab.texts(css("#pages small")) == List<Text>.filled(names.size, "Not in this form")
+  names
+}
+
 const classic_in_words: List<Text> = ["Bars 1 to 4 back at bar 9", "8 E7", "15 E7"]
 
 test "Classic replaces the form, and a reload, a link and another tab all have it" {
@@ -52,7 +59,7 @@ test "Classic replaces the form, and a reload, a link and another tab all have i
   tab.reload()
   for shown in [tab, friend] {
     expect count_in(shown) == "104,802,422" and form_in(shown) == classic_in_words
-    expect waltz_in(shown) == waltz
+    expect waltz_in(shown) == waltz and misfits_in(shown) == []
   }
 }
 
@@ -166,6 +173,7 @@ test "a form that allows no waltz is blamed, even beside a bookmark that allows 
   )
   tab = open_with(starter_in(form).with_bookmark(0, each(none, some(20))))
   expect count_in(tab) == "0" and tab.has_text(role(:alert), "No waltz has this form.")
+  expect misfits_in(tab) == [] and tab.texts(css(".wallflowers .name")) == ["Banshee", "Mole"]
 }
 
 test "pages and rules that allow no waltz are blamed before the form" {
@@ -183,4 +191,20 @@ test "with no waltz left, each piece of the form can be lifted by itself" {
   )
   tab.click(lift)
   expect form_in(tab) == left and waltz_in(tab).size == 16
+}
+
+test "a page that the form keeps out is marked, and isn't a wallflower" {
+  tab = open_tab("/")
+  wallflowers = tab.texts(css(".wallflowers li"))
+  choose_reprise(tab, 8, 9)
+  expect count_in(tab) == "322,792" and choices_at(tab, 8) == ["Ember (Am)", "Hush (Am)"]
+  choose_chord(tab, 4, "E7")
+  expect count_in(tab) == "61,257" and misfits_in(tab) == ["Fern"]
+  expect tab.texts(css(".wallflowers li")) == wallflowers
+
+  // Bookmarks keep out more pages, but mark none.
+  for bar in 1..=8 { tab.click(place(bar)) }
+  expect count_in(tab) == "1" and misfits_in(tab) == ["Fern"]
+  tab.click("Lift the whole form")
+  expect misfits_in(tab) == []
 }

@@ -19,6 +19,9 @@ li { margin: 0; }
 .missing-tag { margin: 0; color: var(--complaint); font-weight: 700; }
 .wallflowers b { display: block; color: var(--complaint); }
 
+.misfit :global(.leaf) { filter: saturate(0.4) brightness(0.85); }
+.misfit small { display: block; color: var(--complaint); font-style: italic; text-align: center; }
+
 .page { display: block; width: 100%; transition: translate 0.15s, opacity 0.3s 0.15s; }
 .faded { opacity: 0.3; }
 .page:hover { translate: 0 -3px; }

@@ -23,7 +23,11 @@ pub view Shelf() {
     <ul class="usable">
       <li><NewPageButton/></li>
       for index, page in desk.manuscript.pages key index {
-        if desk.lacks[index].is_empty() { <li><PageButton index={index} page={page}/></li> }
+        if not desk.lacks[index].is_empty() { continue }
+        <li class.misfit={desk.misfits[index]}>
+          <PageButton index={index} page={page}/>
+          if desk.misfits[index] { <small>"Not in this form"</small> }
+        </li>
       }
     </ul>
     if desk.lacks.any(lacks => not lacks.is_empty()) { <Wallflowers/> }
