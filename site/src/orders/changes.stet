@@ -1,5 +1,6 @@
 // Works out how many positions a solution can change, compared with the order before it. In that
 // earlier order, none marks a position whose page has gone.
+import ./followers { Followers }
 import ./puzzle { Puzzle }
 
 // The number of positions, from `at` to the end, whose page isn't the one that was there before.
@@ -91,52 +92,40 @@ pub spec fn are_layers(puzzle: Puzzle, costs: Costs, layers: [Layer]) -> Bool {
     and every at in 0..puzzle.length { is_layer(puzzle, costs, at, layers[at]) }
 }
 
-pub fn layers_for(puzzle: Puzzle, costs: Costs) -> List<Layer> {
-  proved require are_costs_for(puzzle, costs)
+pub fn layers_for(puzzle: Puzzle, followers: Followers, costs: Costs) -> List<Layer> {
+  proved require followers.are_for(puzzle) and are_costs_for(puzzle, costs)
   claim are_layers(puzzle, costs, result)
 
   var layers = List<Layer>.filled(puzzle.length, [])
   for at in reverse 0..puzzle.length {
     later: Layer = if at + 1 == puzzle.length { [] } else { layers[at + 1] }
-    layers[at] = layer_at(puzzle, costs, at, later)
+    layers[at] = layer_at(puzzle, followers, costs, at, later)
   }
 
   layers
 }
 
-fn layer_at(puzzle: Puzzle, costs: Costs, at: Size, later: Layer) -> Layer {
-  proved require are_costs_for(puzzle, costs) and at < puzzle.length
+fn layer_at(puzzle: Puzzle, followers: Followers, costs: Costs, at: Size, later: Layer) -> Layer {
+  proved require followers.are_for(puzzle) and are_costs_for(puzzle, costs) and at < puzzle.length
   proved require at + 1 == puzzle.length or is_layer(puzzle, costs, at + 1, later)
   claim is_layer(puzzle, costs, at, result)
 
-  var layer: Layer = []
-  for page in 0..puzzle.pages { layer.push(totals_from(puzzle, costs, at, page, later)) }
-  layer
+  is_last = at + 1 == puzzle.length
+  unions = followers.lists.map(list => if is_last { Totals(1) } else { union_of(later, list) })
+  List.filled_by(puzzle.pages, page => {
+    if puzzle.fits[at][page] { unions[followers.list_of[page]] << costs[at][page] } else { 0 }
+  })
 }
 
-fn totals_from(puzzle: Puzzle, costs: Costs, at: Size, page: Size, later: Layer) -> Totals {
-  proved require are_costs_for(puzzle, costs) and at < puzzle.length and page < puzzle.pages
-  proved require at + 1 == puzzle.length or is_layer(puzzle, costs, at + 1, later)
-  claim are_totals(puzzle, costs, at, page, result)
-
-  if not puzzle.can_stand(at, page) { return 0 }
-  after: Totals = if at + 1 == puzzle.length { 1 } else { union_of(later, puzzle.joins[page]) }
-  after << costs[at][page]
-}
-
-// The totals of the pages that are chosen, all together.
-pub fn union_of(layer: Layer, is_chosen: [Bool]) -> Totals {
-  require is_chosen.size == layer.size
+// The totals of some pages, all together.
+pub fn union_of(layer: Layer, pages: [Size]) -> Totals {
+  proved require every page in pages { page < layer.size }
   claim every total in 0..32 {
-    has_total(result, total)
-      == any page in 0..layer.size { is_chosen[page] and has_total(layer[page], total) }
+    has_total(result, total) == any page in pages { has_total(layer[page], total) }
   }
 
   var union: Totals = 0
-  for page, totals in layer {
-    if is_chosen[page] { union |= totals }
-  }
-
+  for page in pages { union |= layer[page] }
   union
 }
 

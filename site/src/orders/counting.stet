@@ -1,6 +1,7 @@
 // Counts a puzzle's solutions. There can be more than fit in 64 bits, so the counts are big.Nats.
 import big { Nat }
 import ./folding { folds_of }
+import ./followers { Followers, followers_in }
 import ./puzzle { Puzzle }
 
 // What the count means: add `more` pages to `start` in every possible way, and count the solutions.
@@ -14,67 +15,81 @@ pub spec fn solutions_from(puzzle: Puzzle, start: [Int], more: Int) -> Int {
   range_list(0, puzzle.pages).sum(page => solutions_from(puzzle, start + [page], more - 1))
 }
 
+// A reprise takes millions of additions, which is too many for Nats. So until the end, a count has
+// two digits, which are small enough that a browser adds up 64 of them without a BigInt. With 64
+// pages, there are at most 2^90 ways to finish sixteen bars from any one.
+const radix = 1 << 46
+type Digit = Int where 0 <= it < radix
+data Count { high: Digit = 0, low: Digit = 0 }
+
+spec fn Count.value(self) -> Int { @high * radix + @low }
+
 pub fn count_solutions(puzzle: Puzzle) -> Nat {
   claim result.value() == solutions_from(puzzle, [], puzzle.length)
 
-  reprise = puzzle.reprise else return count_plain(puzzle)
+  followers = followers_in(puzzle)
+  reprise = puzzle.reprise else return count_plain(puzzle, followers)
   folds = folds_of(puzzle, reprise)
   var total = Nat.zero()
-  for fold in folds { total = total.add(count_plain(fold)) }
+  for fold in folds { total = total.add(count_plain(fold, followers)) }
   total
 }
 
-fn count_plain(puzzle: Puzzle) -> Nat {
-  proved require puzzle.reprise is none
+fn count_plain(puzzle: Puzzle, followers: Followers) -> Nat {
+  proved require puzzle.reprise is none and followers.are_for(puzzle)
   claim result.value() == solutions_from(puzzle, [], puzzle.length)
 
-  var counts = List<Nat>()
+  var counts = List<Count>()
   for at in reverse 0..puzzle.length {
     invariant at == puzzle.length or are_counts(puzzle, at, counts)
 
-    counts = counts_at(puzzle, at, counts)
+    counts = counts_at(puzzle, followers, at, counts)
   }
 
-  var total = Nat.zero()
-  for page in 0..puzzle.pages {
-    invariant total.value()
-      == range_list(0, page).sum(first => solutions_from(puzzle, [] + [first], puzzle.length - 1))
-
-    proof only_the_last_page_matters(puzzle, [] + [page])
-    total = total.add(counts[page])
+  prove every page in 0..puzzle.pages {
+    counts[page].value() == solutions_from(puzzle, [] + [page], puzzle.length - 1)
+  } by {
+    only_the_last_page_matters(puzzle, [] + [page])
   }
 
-  total
+  (high, low) = digit_sums(counts, puzzle.all_pages())
+  Nat.from_u64(u64(high)).mul(Nat.from_u64(radix)).add(Nat.from_u64(u64(low)))
 }
 
 // The number of ways to finish from each page at a position, given those at the next position.
-fn counts_at(puzzle: Puzzle, at: Size, later: [Nat]) -> List<Nat> {
-  proved require at < puzzle.length
+fn counts_at(puzzle: Puzzle, followers: Followers, at: Size, later: [Count]) -> List<Count> {
+  proved require at < puzzle.length and followers.are_for(puzzle)
   proved require at + 1 == puzzle.length or are_counts(puzzle, at + 1, later)
   claim are_counts(puzzle, at, result)
 
-  var counts = List<Nat>()
-  for page in 0..puzzle.pages { counts.push(count_finishes(puzzle, at, page, later)) }
-
-  counts
+  is_last = at + 1 == puzzle.length
+  sums = followers.lists.map(list => if is_last { Count { low: 1 } } else { sum_of(later, list) })
+  List.filled_by(puzzle.pages, page => {
+    if puzzle.fits[at][page] { sums[followers.list_of[page]] } else { Count {} }
+  })
 }
 
-fn count_finishes(puzzle: Puzzle, at: Size, page: Int, later: [Nat]) -> Nat {
-  proved require at < puzzle.length
-  proved require at + 1 == puzzle.length or are_counts(puzzle, at + 1, later)
-  claim result.value() == finishes(puzzle, at, page)
+fn sum_of(counts: [Count], pages: [Size]) -> Count {
+  claim result.value() == pages.sum(page => counts[page].value())
 
-  if not puzzle.can_stand(at, page) { return Nat.zero() }
-  if at + 1 == puzzle.length { return Nat.from_u64(1) }
-  var total = Nat.zero()
-  for next in 0..puzzle.pages {
-    invariant total.value() == range_list(0, next)
-      .sum(to => if puzzle.can_follow(page, to) { finishes(puzzle, at + 1, to) } else { 0 })
+  (high, low) = digit_sums(counts, pages)
+  carry = low / radix
+  Count { high: high + carry, low: low - carry * radix }
+}
 
-    if puzzle.can_follow(page, next) { total = total.add(later[next]) }
+fn digit_sums(counts: [Count], pages: [Size]) -> (Size, Size) {
+  require pages.size <= 64
+  claim result.0 * radix + result.1 == pages.sum(page => counts[page].value())
+
+  var high = 0, low = 0
+  for done, page in pages {
+    invariant 0 <= high <= done * radix and 0 <= low <= done * radix
+
+    high += counts[page].high
+    low += counts[page].low
   }
 
-  total
+  (high, low)
 }
 
 spec fn finishes(puzzle: Puzzle, at: Int, page: Int) -> Int {
@@ -86,7 +101,7 @@ spec fn finishes(puzzle: Puzzle, at: Int, page: Int) -> Int {
     .sum(to => if puzzle.can_follow(page, to) { finishes(puzzle, at + 1, to) } else { 0 })
 }
 
-spec fn are_counts(puzzle: Puzzle, at: Int, counts: [Nat]) -> Bool {
+spec fn are_counts(puzzle: Puzzle, at: Int, counts: [Count]) -> Bool {
   counts.size == puzzle.pages
     and every page in 0..puzzle.pages { counts[page].value() == finishes(puzzle, at, page) }
 }

@@ -29,6 +29,8 @@ pub data Puzzle {
     and fits.all(row => row.size == pages)
     and (if reprise is some(again) { again.start <= length - again.length } else { true })
 
+pub fn Puzzle.all_pages(self) -> List<Size> { List.filled_by(@pages, page => page) }
+
 pub fn Puzzle.can_follow(self, from: Int, to: Int) -> Bool {
   0 <= from < @pages and 0 <= to < @pages and @joins[from][to]
 }

@@ -4,6 +4,7 @@ import ./changes {
   has_total, layers_for, solutions_finish, union_of,
 }
 import ./folding { folded_position, folds_of }
+import ./followers { followers_in }
 import ./puzzle { Puzzle, Reprise }
 
 // How far a number of changes is from the number wanted. If any are wanted, changing nothing is
@@ -39,7 +40,7 @@ pub fn shuffled(
     List.filled_by(puzzle.pages, page => cost_at(previous, at, page))
   })
 
-  layers = layers_for(puzzle, costs)
+  layers = layers_for(puzzle, followers_in(puzzle), costs)
   total = try nearest_total(layers[0], wanted, puzzle.length)
   walk(puzzle, costs, layers, total, (laid, page) => appeal(laid.size, laid, page))
 }
@@ -57,8 +58,9 @@ fn shuffled_folds(
 
   folds = folds_of(puzzle, reprise)
   costs = folded_costs(puzzle, reprise, previous)
-  layers = folds.map(fold => layers_for(fold, costs))
-  possible = layers.map(own => union_of(own[0], List.filled(puzzle.pages, true)))
+  followers = followers_in(puzzle)
+  layers = folds.map(fold => layers_for(fold, followers, costs))
+  possible = layers.map(own => union_of(own[0], puzzle.all_pages()))
   total = try nearest_total(possible, wanted, puzzle.length)
   pivot = best_next(puzzle, [], possible, total, (laid, page) => {
     appeal(reprise.length - 1, laid, page)
