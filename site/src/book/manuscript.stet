@@ -114,11 +114,12 @@ pub fn Manuscript.without_bookmarks(self) -> Manuscript {
 pub fn Manuscript.bare(self) -> Manuscript {
   claim result.pages == @pages and result.rules == @rules and result.is_bare()
 
-  Manuscript { pages: @pages, rules: @rules }
+  Manuscript { pages: @pages, rules: @rules, form: Form {} }
 }
 
 pub spec fn Manuscript.is_bare(self) -> Bool {
-  @form.reprise is none and every at in 0..16 { @bookmarks[at] is none and @form.chords[at] is none }
+  @form.reprise is none
+    and every at in 0..16 { @bookmarks[at] is none and @form.chords[at] is none }
 }
 
 // Holds a page at a position, or with none, frees the position.

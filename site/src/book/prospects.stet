@@ -9,16 +9,48 @@ pub spec fn has_waltz(manuscript: Manuscript) -> Bool {
   any order: List<Int> { manuscript.is_waltz(order) }
 }
 
+// By position and then by page, whether some waltz has that page there.
+pub fn places_by_bar(manuscript: Manuscript) -> List<List<Bool>> {
+  claim result.size == 16 and every row in result { row.size == manuscript.pages.size }
+  claim every at in 0..16 {
+    every page in 0..manuscript.pages.size {
+      result[at][page] == any order: List<Int> { manuscript.is_waltz(order) and order[at] == page }
+    }
+  }
+
+  places_in(manuscript.puzzle())
+}
+
 // The chords that could be asked of a position, in place of any that is, and still leave a waltz.
 pub fn chords_for(manuscript: Manuscript, at: Position) -> List<Chord> {
   claim every chord: Chord {
     result.has(chord) == has_waltz(manuscript.with_chord(at, chord))
   }
 
-  places = places_in(manuscript.with_chord(at, none).puzzle())
+  free = manuscript.with_chord(at, none)
+  places = places_by_bar(free)
   var chords = List<Chord>()
   for index, page in manuscript.pages {
+    invariant every chord: Chord {
+      chords.has(chord) == any done in 0..index {
+        places[at][done] and manuscript.pages[done].bar.chord == chord
+      }
+    }
+
     if places[at][index] and not chords.has(page.bar.chord) { chords.push(page.bar.chord) }
+  }
+
+  prove every chord: Chord {
+    chords.has(chord) == has_waltz(manuscript.with_chord(at, chord))
+  } by {
+    prove every order: List<Int> {
+      manuscript.with_chord(at, chord).is_waltz(order)
+        == (free.is_waltz(order) and manuscript.pages[order[at]].bar.chord == chord)
+    }
+
+    prove every order: List<Int> {
+      if free.is_waltz(order) { places[at][order[at]] }
+    }
   }
 
   chords
@@ -63,6 +95,10 @@ fn used_pages(manuscript: Manuscript) -> List<Bool> {
   claim every page in 0..result.size { result[page] == is_in_a_waltz(manuscript, page) }
   claim result.has(true) == has_waltz(manuscript)
 
-  places = places_in(manuscript.puzzle())
+  places = places_by_bar(manuscript)
+  prove every order: List<Int> {
+    if manuscript.is_waltz(order) { places[0][order[0]] and is_in_a_waltz(manuscript, order[0]) }
+  }
+
   List.filled_by(manuscript.pages.size, page => places.any(row => row[page]))
 }

@@ -1,6 +1,6 @@
 // Works out how many positions a solution can change, compared with the order before it. In that
 // earlier order, none marks a position whose page has gone.
-import ./followers { Followers }
+import ./followers { Followers, is_list_of, lists_have_the_marked }
 import ./puzzle { Puzzle }
 
 // The number of positions, from `at` to the end, whose page isn't the one that was there before.
@@ -48,7 +48,11 @@ pub spec fn cost_from(costs: Costs, order: [Int], at: Int) -> Int {
   decreases order.size - at
   claim result >= 0
 
-  if at >= order.size { 0 } else { cost_from(costs, order, at + 1) + cost_in(costs, at, order[at]) }
+  if at >= order.size {
+    0
+  } else {
+    cost_from(costs, order, at + 1) + cost_in(costs, at, order[at])
+  }
 }
 
 // Whether an order can have `page` at `at`, and make just this many changes from there to the end.
@@ -112,9 +116,70 @@ fn layer_at(puzzle: Puzzle, followers: Followers, costs: Costs, at: Size, later:
 
   is_last = at + 1 == puzzle.length
   unions = followers.lists.map(list => if is_last { Totals(1) } else { union_of(later, list) })
+  prove every page in 0..puzzle.pages {
+    are_totals_after(puzzle, costs, at, page, unions[followers.list_of[page]])
+  } by {
+    list = followers.lists[followers.list_of[page]]
+    if not is_last {
+      followers_finish(puzzle, costs, at, page, later, list, unions[followers.list_of[page]])
+    }
+  }
+
   List.filled_by(puzzle.pages, page => {
-    if puzzle.fits[at][page] { unions[followers.list_of[page]] << costs[at][page] } else { 0 }
+    totals_with(puzzle, costs, at, page, unions[followers.list_of[page]])
   })
+}
+
+// Adds a page's own cost to each of the totals that can come after it.
+fn totals_with(puzzle: Puzzle, costs: Costs, at: Size, page: Size, after: Totals) -> Totals {
+  proved require are_costs_for(puzzle, costs) and at < puzzle.length and page < puzzle.pages
+  proved require are_totals_after(puzzle, costs, at, page, after)
+  claim are_totals(puzzle, costs, at, page, result)
+
+  if not puzzle.fits[at][page] { return 0 }
+  proof shifts_add(after, costs[at][page])
+  after << costs[at][page]
+}
+
+proof fn shifts_add(totals: Totals, cost: Cost) {
+  claim every total in 0..32 {
+    has_total(totals <<% cost, total) == has_total(totals, total - cost)
+  }
+}
+
+spec fn are_totals_after(puzzle: Puzzle, costs: Costs, at: Int, page: Int, after: Totals) -> Bool {
+  every left in 0..32 {
+    has_total(after, left)
+      == if at + 1 == puzzle.length {
+        left == 0
+      } else {
+        any next in 0..puzzle.pages {
+          puzzle.can_follow(page, next) and can_finish(puzzle, costs, at + 1, next, left)
+        }
+      }
+  }
+}
+
+proof fn followers_finish(
+  puzzle: Puzzle,
+  costs: Costs,
+  at: Int,
+  page: Int,
+  later: Layer,
+  list: [Size],
+  union: Totals,
+) {
+  require 0 <= page < puzzle.pages
+    and at + 1 < puzzle.length
+    and is_layer(puzzle, costs, at + 1, later)
+  require is_list_of(puzzle.joins[page], list) and every next in list { next < puzzle.pages }
+  require every total in 0..32 {
+    has_total(union, total) == any next in list { has_total(later[next], total) }
+  }
+
+  claim are_totals_after(puzzle, costs, at, page, union)
+
+  lists_have_the_marked(puzzle.joins[page], list)
 }
 
 // The totals of some pages, all together.

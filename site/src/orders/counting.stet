@@ -1,8 +1,10 @@
 // Counts a puzzle's solutions. There can be more than fit in 64 bits, so the counts are big.Nats.
 import big { Nat }
-import ./folding { folds_of }
-import ./followers { Followers, followers_in }
-import ./puzzle { Puzzle }
+import ./folding { are_folds, folds_are_exact, folds_of, is_rest_of, unfolded }
+import ./followers { Followers, followers_in, is_list_of }
+import ./puzzle { Puzzle, Reprise }
+
+part counting_proof
 
 // What the count means: add `more` pages to `start` in every possible way, and count the solutions.
 pub spec fn solutions_from(puzzle: Puzzle, start: [Int], more: Int) -> Int {
@@ -31,7 +33,14 @@ pub fn count_solutions(puzzle: Puzzle) -> Nat {
   reprise = puzzle.reprise else return count_plain(puzzle, followers)
   folds = folds_of(puzzle, reprise)
   var total = Nat.zero()
-  for fold in folds { total = total.add(count_plain(fold, followers)) }
+  for pivot, fold in folds {
+    invariant total.value() == range_list(0, pivot)
+      .sum(done => solutions_from(folds[done], [], puzzle.length - reprise.length))
+
+    total = total.add(count_plain(fold, followers))
+  }
+
+  proof folds_add_up(puzzle, reprise, folds)
   total
 }
 
@@ -64,6 +73,16 @@ fn counts_at(puzzle: Puzzle, followers: Followers, at: Size, later: [Count]) -> 
 
   is_last = at + 1 == puzzle.length
   sums = followers.lists.map(list => if is_last { Count { low: 1 } } else { sum_of(later, list) })
+  prove every page in 0..puzzle.pages {
+    if puzzle.fits[at][page] {
+      sums[followers.list_of[page]].value() == finishes(puzzle, at, page)
+    }
+  } by {
+    if not is_last {
+      followers_finish(puzzle, at, page, later, followers.lists[followers.list_of[page]])
+    }
+  }
+
   List.filled_by(puzzle.pages, page => {
     if puzzle.fits[at][page] { sums[followers.list_of[page]] } else { Count {} }
   })

@@ -9,7 +9,9 @@ pub data Reprise is Json { length: Int, start: Int } where 0 < length <= start
 pub fn Reprise.is_echo(self, at: Int) -> Bool { @start <= at and at - @start < @length }
 
 // The first position that has the same page as this one.
-pub fn Reprise.source_of(self, at: Int) -> Int { if @is_echo(at) { at - @start } else { at } }
+pub fn Reprise.source_of(self, at: Int) -> Int {
+  if @is_echo(at) { at - @start } else { at }
+}
 
 pub spec fn Reprise.is_in(self, order: [Int]) -> Bool {
   @start + @length <= order.size and every at in 0..@length { order[@start + at] == order[at] }

@@ -1,11 +1,13 @@
 // Finds a new solution that differs from the last one in a chosen number of positions.
 import ./changes {
   Costs, Layer, Totals, are_costs_for, are_layers, can_finish, changes_from, cost_at, cost_from,
-  has_total, layers_for, solutions_finish, union_of,
+  cost_in, has_total, layers_for, solutions_finish, union_of,
 }
-import ./folding { folded_position, folds_of }
+import ./folding { folded_position, folds_are_exact, folds_of, is_rest_of, solutions_fold }
 import ./followers { followers_in }
 import ./puzzle { Puzzle, Reprise }
+
+part shuffling_proof
 
 // How far a number of changes is from the number wanted. If any are wanted, changing nothing is
 // the worst of all, or a book that couldn't change just one page would never move.
@@ -41,6 +43,16 @@ pub fn shuffled(
   })
 
   layers = layers_for(puzzle, followers_in(puzzle), costs)
+  prove every other: List<Int> {
+    if puzzle.is_solution(other) {
+      cost_from(costs, other, 0) == changes_from(previous, other, 0)
+        and has_total(layers[0][other[0]], changes_from(previous, other, 0))
+    }
+  } by {
+    costs_are_changes(puzzle, previous, costs, other, 0)
+    solutions_finish(puzzle, costs, other, 0)
+  }
+
   total = try nearest_total(layers[0], wanted, puzzle.length)
   walk(puzzle, costs, layers, total, (laid, page) => appeal(laid.size, laid, page))
 }
@@ -55,12 +67,41 @@ fn shuffled_folds(
 ) -> List<Int>? {
   proved require previous.size == puzzle.length and wanted <= puzzle.length < 32
   proved require puzzle.reprise == reprise
+  claim if result is some(order) { puzzle.is_solution(order) }
+  claim every other: List<Int> {
+    if puzzle.is_solution(other) {
+      result is some(order)
+        and order.size == puzzle.length
+        and miss(changes_from(previous, order, 0), wanted, puzzle.length)
+          <= miss(changes_from(previous, other, 0), wanted, puzzle.length)
+    }
+  }
 
   folds = folds_of(puzzle, reprise)
   costs = folded_costs(puzzle, reprise, previous)
   followers = followers_in(puzzle)
   layers = folds.map(fold => layers_for(fold, followers, costs))
   possible = layers.map(own => union_of(own[0], puzzle.all_pages()))
+  prove every pivot in 0..puzzle.pages { are_layers(folds[pivot], costs, layers[pivot]) }
+  prove every pivot in 0..puzzle.pages {
+    every total in 0..32 {
+      has_total(possible[pivot], total)
+        == any page in 0..puzzle.pages { has_total(layers[pivot][0][page], total) }
+    }
+  }
+
+  prove every other: List<Int> {
+    if puzzle.is_solution(other) {
+      has_total(possible[other[reprise.length - 1]], changes_from(previous, other, 0))
+    }
+  } by {
+    (own, own_rest) = (other[reprise.length - 1], other[reprise.length..])
+    solutions_fold(puzzle, reprise, folds, other)
+    folded_costs_are_changes(puzzle, reprise, previous, costs, own_rest, other, 0)
+    solutions_finish(folds[own], costs, own_rest, 0)
+    prove has_total(layers[own][0][own_rest[0]], changes_from(previous, other, 0))
+  }
+
   total = try nearest_total(possible, wanted, puzzle.length)
   pivot = best_next(puzzle, [], possible, total, (laid, page) => {
     appeal(reprise.length - 1, laid, page)
@@ -70,11 +111,18 @@ fn shuffled_folds(
     appeal(reprise.source_of(reprise.length + laid.size), [pivot] + laid, page)
   })
 
-  List.filled_by(puzzle.length, at => rest[folded_position(reprise, at)])
+  order = List.filled_by(puzzle.length, at => rest[folded_position(reprise, at)])
+  prove is_rest_of(reprise, rest, order)
+  proof folds_are_exact(puzzle, reprise, folds, pivot, rest, order)
+  proof folded_costs_are_changes(puzzle, reprise, previous, costs, rest, order, 0)
+  order
 }
 
 // A page that comes back may be a change at either of its positions, or at both.
 fn folded_costs(puzzle: Puzzle, reprise: Reprise, previous: [Int?]) -> Costs {
+  proved require puzzle.reprise == reprise and previous.size == puzzle.length
+  claim are_folded_costs(puzzle, reprise, previous, result)
+
   List.filled_by(puzzle.length - reprise.length, at => {
     place = at + reprise.length
     List.filled_by(puzzle.pages, page => {

@@ -2,8 +2,7 @@
 import icons { Icon }
 import widgets/menus
 import ../book/manuscript { Page, Position, bars_in_waltz }
-import ../book/prospects { blame_for }
-import ../orders/places { places_in }
+import ../book/prospects { blame_for, places_by_bar }
 import ../state/desk
 import ../state/player
 import ./leaf { Leaf }
@@ -78,7 +77,7 @@ view FormMarks(at: Position) {
 
 // The pages that could be bookmarked at a position, given the other bookmarks.
 view Choices(at: Position) {
-  live places = places_in(desk.manuscript.with_bookmark(at, none).puzzle())
+  live places = places_by_bar(desk.manuscript.with_bookmark(at, none))
 
   for index, page in desk.manuscript.pages key index {
     if not @places[at][index] { continue }

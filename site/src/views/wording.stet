@@ -46,7 +46,9 @@ pub fn join_in_words(from: Bar, to: Bar) -> Text {
   "from {from.chord.symbol}, {move}"
 }
 
-pub fn first_bars(length: Int) -> Text { if length == 1 { "Bar 1" } else { "Bars 1 to {length}" } }
+pub fn first_bars(length: Int) -> Text {
+  if length == 1 { "Bar 1" } else { "Bars 1 to {length}" }
+}
 
 pub fn reprise_in_words(chosen: Reprise?) -> Text {
   reprise = chosen else return "No reprise"
