@@ -9,7 +9,7 @@ It's written in Stet, whose pages are experimental. It has only been tried in Ch
     stet run --watch     # serves it on port 8080
     stet prove           # proves its claims
     stet test            # runs its tests, a few of which need Chromium
-    stet test --scripts  # also records the synthesizer, which needs Python 3.10 too
+    stet test --scripts  # also records the synthesizer and times edits, with Python 3.10
     stet release         # writes the site to site/dist
 
 ## Using it
@@ -84,20 +84,29 @@ These hold for any book, in every call that returns.
 - **The book's waltz keeps the rules.** It has sixteen bars, begins with an opening, closes with an
   ending and has each bookmarked page in its place, and every join obeys the leap and chord rules.
   A leap is measured from one bar's last note to the next one's first.
+- **It has the form.** The reprise is the same pages as the first bars, and each bar has any chord
+  that's asked of it. Below, a waltz means one that has the form, except for wallflowers.
 - **It has a waltz whenever one exists.**
 - **The count is exact.** It's what trying every order of sixteen pages would give.
-- **A shuffle never moves a bookmarked page,** and no other waltz comes nearer to the dial's number
-  of changes, apart from changing nothing when some were wanted.
+- **A shuffle never moves a bookmarked page,** at either of its places if it comes back. No other
+  waltz comes nearer to the dial's number of changed bars, apart from changing nothing when some
+  were wanted.
 - **Each bar that's cued may follow the one just heard,** by the rules of the book that it's cued
   from, even if that was edited in mid-waltz. A page only follows itself if that's allowed. The
-  first is an opening and the sixteenth an ending.
+  first is an opening and the sixteenth an ending. It has any chord that's asked of it, and in the
+  reprise it's the page that was heard the first time.
 - **A waltz goes on while the bars heard so far are how the book's waltz begins.** Its next bar is
   then always cued. It may start over after an edit even though another waltz begins that way.
-- **An edit leaves the waltz alone if the same pages in the same order are still one.**
+- **An edit leaves the waltz alone if the same pages in the same order are still one.** Otherwise it
+  moves as few bars as it can.
 - **During a waltz, the player gives the synthesizer only what's cued,** and takes the waltz to be
   finished just when it has played sixteen bars. This assumes that Stet's runtime doesn't play a bar
   from inside the player's own call.
-- **A page is found to be unusable just when no waltz has it,** with the bookmarks left out.
+- **A page is found to have a place at a bar just when some waltz has it there,** and a chord is
+  found to be possible just when asking for it leaves a waltz.
+- **The blame for having no waltz goes as "The form" says,** and so does "Not in this form".
+- **A page is found to be unusable just when no waltz has it,** with the bookmarks and the form left
+  out.
 - **A wallflower's lacks are the right kind, on the right side.** A side is at fault if no passage
   leads that way to a waltz's first or last bar. An opening needs none before it and an ending none
   after it, but a page with both tags needs one or the other. On such a side it lacks a neighbor if
@@ -107,11 +116,12 @@ These hold for any book, in every call that returns.
   one of those chords and its nearer note is in that range. Some bar joins with each of the chords,
   and at each end of the range.
 - **An open book has no blank, long or repeated name,** going by its spelling, wherever it came
-  from. Mending names leaves the good ones, the bars, the tags, the rules and the bookmarks as they
-  were.
+  from. Mending names leaves the good ones, the bars, the tags, the rules, the form and the
+  bookmarks as they were.
 - **An edit changes only what it's about.** A draft replaces the page that was opened, or else is
   added, and is accepted just when there's room and its name is good and free. Setting a bookmark
-  leaves the others, and so does tearing out a page, apart from its own.
+  leaves the others, and so does tearing out a page, apart from its own. None of those changes the
+  form, and asking for a chord leaves the rest of the form.
 
 The proofs stop at these values. Apart from the player's, none is about the handlers or the views,
 so it's only tested that those pass in the current book and dial, and show what comes back.
@@ -119,9 +129,9 @@ so it's only tested that those pass in the current book and dial, and show what 
 ## What's checked as it runs
 
 A link or a saved book is refused if it has a silent bar, a note or a leap that's out of range, a
-bookmark on no page, or over 64 pages. The page says so, and at the next edit a saved book's text is
-set aside in storage, as "manuscript.unread". Each name that the book makes up is checked to be good
-and free on every call, and the proof about names rests on that check.
+bookmark on no page, an impossible reprise, or over 64 pages. The page says so, and at the next edit
+a saved book's text is set aside in storage, as "manuscript.unread". Each name that the book makes
+up is checked to be good and free on every call, and the proof about names rests on that check.
 
 ## What's only tested
 
@@ -129,12 +139,18 @@ and free on every call, and the proof about names rests on that check.
   moves. Every row is read back, as is every row of the other three chord rules, which are also
   proved to be as they're described, given the chords' notes.
 - That the player keeps time, and goes on to the next waltz.
+- That the count never overflows, which is tried on 64 pages that all join.
+- That shuffles vary the reprise, and that a book without a form shuffles as it did before.
+- That edits don't make a performance stumble. test/keep_time.py times the built page's scripts with
+  64 pages and a reprise, against the 0.15 s of sound that's scheduled ahead. The slowest took about
+  0.09 s. It leaves out painting, and no real phone has been timed.
 - A lack's wording, and conjuring, including that five conjured pages rescue any wallflower if the
   offered sides are taken in turn.
 - That renaming a page leaves the waltz alone.
 - That a bad name can always be mended without a panic, and what it becomes.
 - All that the page draws and does, including the count's digits, the notation, the editor's
-  controls, undo, saving, asking before work is lost, two tabs at once, links and MIDI.
+  controls, the form's controls and marks, Classic, undo, saving, asking before work is lost, two
+  tabs at once, links and MIDI.
 - The sound. test/listen.py runs the built page with its audio rendered to samples, and checks each
   note's pitch and eighth in a waltz that has all ten chords. It also checks Stop, stalled and
   suspended audio, clipping, the quiver, the rustle and the chime. It can't tell whether any of that
@@ -145,7 +161,7 @@ and free on every call, and the proof about names rests on that check.
 | In site/src | |
 |-|-|
 | music/ | Chords, bars, joins and edges, and their notation, arrangement and MIDI |
-| orders/ | Counting and shuffling, with the music left out, and most of the proofs |
+| orders/ | Counting and shuffling, with the music left out, and most of the proofs. folding.stet explains the reprise |
 | book/ | The book's rules. Start at `is_waltz` in manuscript.stet, and then read book.stet |
 | state/ | The vars, and the player |
 | sound/ | The synthesizer, behind a port that tests can listen to |

@@ -1,6 +1,6 @@
 // Works out how many positions a solution can change, compared with the order before it. In that
 // earlier order, none marks a position whose page has gone.
-import ./followers { Followers, is_list_of, lists_have_the_marked }
+import ./followers { Followers, is_list_of }
 import ./puzzle { Puzzle }
 
 // The number of positions, from `at` to the end, whose page isn't the one that was there before.
@@ -137,14 +137,7 @@ fn totals_with(puzzle: Puzzle, costs: Costs, at: Size, page: Size, after: Totals
   claim are_totals(puzzle, costs, at, page, result)
 
   if not puzzle.fits[at][page] { return 0 }
-  proof shifts_add(after, costs[at][page])
   after << costs[at][page]
-}
-
-proof fn shifts_add(totals: Totals, cost: Cost) {
-  claim every total in 0..32 {
-    has_total(totals <<% cost, total) == has_total(totals, total - cost)
-  }
 }
 
 spec fn are_totals_after(puzzle: Puzzle, costs: Costs, at: Int, page: Int, after: Totals) -> Bool {
@@ -178,8 +171,6 @@ proof fn followers_finish(
   }
 
   claim are_totals_after(puzzle, costs, at, page, union)
-
-  lists_have_the_marked(puzzle.joins[page], list)
 }
 
 // The totals of some pages, all together.

@@ -102,6 +102,7 @@ fn digit_sums(counts: [Count], pages: [Size]) -> (Size, Size) {
 
   var high = 0, low = 0
   for done, page in pages {
+    // So the sums stay below 2^53, where a browser's numbers are exact.
     invariant 0 <= high <= done * radix and 0 <= low <= done * radix
 
     high += counts[page].high

@@ -107,8 +107,6 @@ proof fn the_rest_may_grow_first(puzzle: Puzzle, start: [Int], gap: Int, rest: [
         (start + rest) + [next],
         puzzle.length - start.size - rest.size - 1,
       )
-    } by {
-      prove start + (rest + [next]) == (start + rest) + [next]
     }
 
     return
@@ -143,6 +141,7 @@ proof fn whole_rests_add_up(puzzle: Puzzle, reprise: Reprise, folds: [Puzzle], r
   prove every pivot in 0..puzzle.pages {
     solutions_from(folds[pivot], rest, 0) == if pivot == own { found } else { 0 }
   } by {
+    // The rest solves no fold but its own pivot's.
     folds_are_exact(puzzle, reprise, folds, pivot, rest, order)
   }
 
@@ -163,19 +162,7 @@ proof fn the_rest_decides(
   claim solutions_around(puzzle, start, gap, rest)
     == if puzzle.is_solution(order) and start == order[..start.size] { 1 } else { 0 }
 
-  if gap == 0 {
-    whole = start + rest
-    if puzzle.is_solution(whole) {
-      prove every at in 0..reprise.length { start[at] == order[at] } by {
-        prove whole[reprise.start + at] == whole[at]
-      }
-
-      prove start == order[..start.size]
-    }
-
-    prove if start == order[..start.size] { whole == order }
-    return
-  }
+  if gap == 0 { return }
 
   own = order[start.size]
   found = if puzzle.is_solution(order) and start == order[..start.size] { 1 } else { 0 }
@@ -183,8 +170,6 @@ proof fn the_rest_decides(
     solutions_around(puzzle, start + [page], gap - 1, rest) == if page == own { found } else { 0 }
   } by {
     the_rest_decides(puzzle, reprise, start + [page], gap - 1, rest, order)
-    prove (start + [page] == order[..start.size + 1])
-      == (start == order[..start.size] and page == own)
   }
 
   one_term(puzzle.pages, own, found)

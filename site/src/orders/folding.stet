@@ -82,69 +82,6 @@ pub proof fn folds_are_exact(
   require is_rest_of(reprise, rest, order)
   claim folds[pivot].is_solution(rest)
     == (puzzle.is_solution(order) and order[reprise.length - 1] == pivot)
-
-  fold = folds[pivot]
-  prove is_fold(puzzle, reprise, pivot, fold)
-  if fold.is_solution(rest) { unfolding_solves(puzzle, reprise, pivot, fold, rest, order) }
-  if puzzle.is_solution(order) and order[reprise.length - 1] == pivot {
-    folding_solves(puzzle, reprise, pivot, fold, rest, order)
-  }
-}
-
-proof fn unfolding_solves(
-  puzzle: Puzzle,
-  reprise: Reprise,
-  pivot: Int,
-  fold: Puzzle,
-  rest: [Int],
-  order: [Int],
-) {
-  require is_fold(puzzle, reprise, pivot, fold) and is_rest_of(reprise, rest, order)
-  require fold.is_solution(rest)
-  claim puzzle.is_solution(order) and order[reprise.length - 1] == pivot
-
-  prove every at in 0..rest.size { fits_fold(puzzle, reprise, pivot, at, rest[at]) }
-  prove every at in 1..rest.size { puzzle.can_follow(rest[at - 1], rest[at]) }
-  prove rest[reprise.start - 1] == pivot and puzzle.can_follow(pivot, rest[0])
-  prove every at in 0..order.size { puzzle.can_stand(at, order[at]) } by {
-    prove order[at] == rest[folded_position(reprise, at)]
-  }
-
-  prove every at in 1..order.size { puzzle.can_follow(order[at - 1], order[at]) } by {
-    prove order[at] == rest[folded_position(reprise, at)]
-    prove order[at - 1] == rest[folded_position(reprise, at - 1)]
-  }
-
-  prove every at in 0..reprise.length { order[reprise.start + at] == order[at] } by {
-    prove order[at] == rest[folded_position(reprise, at)]
-  }
-}
-
-proof fn folding_solves(
-  puzzle: Puzzle,
-  reprise: Reprise,
-  pivot: Int,
-  fold: Puzzle,
-  rest: [Int],
-  order: [Int],
-) {
-  require is_fold(puzzle, reprise, pivot, fold) and is_rest_of(reprise, rest, order)
-  require puzzle.is_solution(order) and order[reprise.length - 1] == pivot
-  claim fold.is_solution(rest)
-
-  prove every at in 0..rest.size { fits_fold(puzzle, reprise, pivot, at, rest[at]) } by {
-    place = at + reprise.length
-    prove puzzle.can_stand(place, order[place])
-    prove puzzle.can_follow(order[place - 1], order[place])
-    if reprise.is_echo(place) {
-      prove order[place - reprise.start] == order[place]
-      prove puzzle.can_stand(place - reprise.start, order[place - reprise.start])
-    }
-  }
-
-  prove every at in 1..rest.size { fold.can_follow(rest[at - 1], rest[at]) } by {
-    prove puzzle.can_follow(order[at + reprise.length - 1], order[at + reprise.length])
-  }
 }
 
 // No solution is lost by folding.
@@ -153,8 +90,4 @@ pub proof fn solutions_fold(puzzle: Puzzle, reprise: Reprise, folds: [Puzzle], o
   claim is_rest_of(reprise, order[reprise.length..], order)
   claim 0 <= order[reprise.length - 1] < puzzle.pages
   claim folds[order[reprise.length - 1]].is_solution(order[reprise.length..])
-
-  prove is_rest_of(reprise, order[reprise.length..], order)
-
-  folds_are_exact(puzzle, reprise, folds, order[reprise.length - 1], order[reprise.length..], order)
 }

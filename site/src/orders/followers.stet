@@ -46,20 +46,3 @@ fn marked(marks: [Bool]) -> List<Size> {
 
   list
 }
-
-pub proof fn lists_have_the_marked(marks: [Bool], list: [Size]) {
-  require is_list_of(marks, list)
-  claim every index in list { index < marks.size and marks[index] }
-  claim every index in 0..marks.size {
-    if marks[index] {
-      any listed in list { listed == index }
-    }
-  }
-
-  indexes = list.map(index => Int(index))
-  prove every index in indexes { 0 <= index < marks.size and marks[index] }
-  prove every at in 0..list.size { indexes[at] == list[at] }
-  prove every index in 0..marks.size {
-    if marks[index] { indexes.has(index) }
-  }
-}

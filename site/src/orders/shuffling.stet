@@ -49,7 +49,6 @@ pub fn shuffled(
         and has_total(layers[0][other[0]], changes_from(previous, other, 0))
     }
   } by {
-    costs_are_changes(puzzle, previous, costs, other, 0)
     solutions_finish(puzzle, costs, other, 0)
   }
 

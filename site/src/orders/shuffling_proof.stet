@@ -1,18 +1,6 @@
 // Why an order's costs add up to the number of its positions that have changed.
 part of shuffling
 
-proof fn costs_are_changes(puzzle: Puzzle, previous: [Int?], costs: Costs, order: [Int], at: Int) {
-  require previous.size == puzzle.length and puzzle.is_solution(order) and 0 <= at <= order.size
-  require are_costs_for(puzzle, costs) and every place in 0..puzzle.length {
-    every page in 0..puzzle.pages { costs[place][page] == cost_at(previous, place, page) }
-  }
-
-  decreases order.size - at
-  claim cost_from(costs, order, at) == changes_from(previous, order, at)
-
-  if at < order.size { costs_are_changes(puzzle, previous, costs, order, at + 1) }
-}
-
 spec fn are_folded_costs(puzzle: Puzzle, reprise: Reprise, previous: [Int?], costs: Costs) -> Bool {
   puzzle.reprise == reprise
     and previous.size == puzzle.length
@@ -53,7 +41,4 @@ proof fn folded_costs_are_changes(
 
   if at == rest.size { return }
   folded_costs_are_changes(puzzle, reprise, previous, costs, rest, order, at + 1)
-  prove 0 <= order[at + reprise.length] < puzzle.pages
-  prove cost_in(costs, at, rest[at]) == costs[at][rest[at]]
-  if reprise.is_echo(at + reprise.length) { prove order[first] == rest[at] }
 }

@@ -25,5 +25,5 @@ li { margin: 0; }
 
 @media (max-width: 540px) {
   ol { gap: 0.3rem; }
-  .plan { gap: 0.3rem; padding-inline: 0.35rem; }
+  .plan { gap: 0.3rem; min-height: 2.2rem; padding-inline: 0.35rem; }
 }

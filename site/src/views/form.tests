@@ -1,4 +1,4 @@
-import test_tabs { BrowserTab, css, open_tab, role, wait }
+import test_tabs { BrowserTab, css, open_blank_tab, open_tab, role, wait }
 import ../book/form { Form }
 import ../book/manuscript { Manuscript }
 import ../book/samples { all_alike, back_at, fullest, starter_in, triangle }
@@ -207,4 +207,17 @@ test "a page that the form keeps out is marked, and isn't a wallflower" {
   expect count_in(tab) == "1" and misfits_in(tab) == ["Fern"]
   tab.click("Lift the whole form")
   expect misfits_in(tab) == []
+}
+
+test "a form can be chosen by touch, on a phone" {
+  tab = open_blank_tab()
+  tab.add_touch_screen()
+  tab.visit("/")
+  tab.resize(360, 740)
+  for target in [css("#reprise"), "Bars 1 to 8", "back at bar 9", "Chord for bar 4"] {
+    tab.tap(target)
+  }
+
+  tab.tap(role(:option, "E7"))
+  expect count_in(tab) == "61,257" and tab.bounding_box("Chord for bar 4").height >= 32.0
 }
