@@ -12,10 +12,17 @@ It's written in Stet, whose pages are experimental. It has only been tried in Ch
     stet test --scripts  # also records the synthesizer and times edits, with Python 3.10
     stet release         # writes the site to site/dist
 
+## A question for the owner
+
+- **What should Previous waltz do with a waltz that an edit has since ruled out?** It can't come
+  back as it was without breaking a rule or changing the book, and a mended one would be a waltz
+  that you never heard. So it's passed over, without a notice, until you take that edit back.
+
 ## Using it
 
 - **Perform** plays until you stop it. The **nervousness dial** sets how many pages change between
   waltzes.
+- **Previous waltz**, or the key B, brings back the waltz that the last shuffle replaced.
 - Press a page of the waltz to **bookmark** it, or its bar's number to choose what stands there.
   Only a bookmarked page wears a ribbon.
 - Under **The form**, bring the first bars back as a **reprise**, or ask any bar for a **chord**.
@@ -51,6 +58,25 @@ It's written in Stet, whose pages are experimental. It has only been tried in Ch
   of this form can use, bookmarks aside, is marked "Not in this form", unless the form allows none.
 - With 64 pages and any form, an edit or a shuffle mustn't make a performance stumble.
 
+## Going back
+
+- The book remembers the latest twenty waltzes that shuffles replaced, whether you pressed Shuffle
+  now or it shuffled between performances. A shuffle that changed nothing isn't remembered, and nor
+  is a waltz that an edit or Undo replaced. Each tab has its own, and a reload forgets them.
+- Each press goes further back, and holding B counts as one. There's no way forward, so the waltz
+  that you leave is forgotten. With none to go back to, the button is disabled and B does nothing.
+- Straight after a shuffle that changed something, it gives the very same sixteen pages as before.
+- Going back isn't an edit. It changes no page, rule, form, bookmark or count, and no step of Undo
+  or Redo. Those still bring back the waltz that went with their step.
+- A remembered waltz comes back whole or not at all. It's passed over if it has a page that the book
+  no longer has, if it doesn't fit today's tags, rules, form and bookmarks, or if it's the one that's
+  shown. It stays among the twenty, and can come back once it fits, unless you've gone back past it.
+- A page that's renamed or rewritten is still the same page, and comes back as it's now written.
+- A performance breaks off, pauses, plays the waltz that came back from its first bar, and shuffles
+  on from there. A book at rest stays silent.
+- The last shuffle's report and marks go. A reload, a link and a MIDI file have the waltz that came
+  back.
+
 ## Other rules and limits
 
 - A waltz is an order of sixteen pages. A page may come back, since a dozen have to fill sixteen
@@ -62,8 +88,8 @@ It's written in Stet, whose pages are experimental. It has only been tried in Ch
 - If an edit leaves no waltz that fits the bookmarks, they stay, and the book won't play until you
   lift one or undo it. Tearing out a page takes its bookmarks too. Bookmarks never make a wallflower.
 - An edit moves the fewest bars that it can, even if they've been heard. The waltz then breaks off
-  and starts over. Stop, Shuffle now and opening a page break it off too. A pause parts each waltz
-  from the next, so that isn't a join.
+  and starts over. Stop, Shuffle now, Previous waltz and opening a page break it off too. A pause
+  parts each waltz from the next, so that isn't a join.
 - If the sound stalls, its bars wait their turn, and it's behind the page until the pauses between
   waltzes make that up. If it stands still from one bar line to the next, it skips ahead.
 - Tabs share one book. An edit is turned away, with a notice, if another tab has saved a change that
