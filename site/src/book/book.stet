@@ -113,6 +113,19 @@ pub fn Book.revised(self, manuscript: Manuscript, seed: Int) -> Book {
   Book(revision, @positions_in(revision), 0, seed)
 }
 
+// The same book, open at these very pages. It's none unless they're one of its waltzes.
+pub fn Book.turned_to(self, pages: [Page]) -> Book? {
+  claim (result is not none) == @manuscript.has_waltz(pages)
+  claim if result is some(turned) {
+    identical(turned.manuscript, @manuscript) and turned.pages_in_order() == pages
+  }
+
+  var order = List<Int>()
+  for page in pages { order.push(try @manuscript.pages.find(page)) }
+  if not @manuscript.allows(order) { return none }
+  Book { manuscript: @manuscript, waltz: order }
+}
+
 // The index that each of the waltz's pages has in a revision, unless it's been torn out.
 fn Book.positions_in(self, revision: Manuscript) -> List<Int?> {
   claim result.size == 16

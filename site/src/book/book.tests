@@ -1,4 +1,5 @@
 import ../music/joins { Rules }
+import ./samples { back_at, plain, triangle }
 import ./starter { starter }
 
 fn changed_by_shuffle(edit book: Book, nervousness: Nervousness, seed: Int) -> List<Int> {
@@ -61,4 +62,34 @@ test "without a form, a seed gives the shuffle that it always has" {
     "Key Lantern Moth Fern Lantern Owl Fern Lantern Moth Toad Candle Sigh Comet Ghost Raven Hush",
     "Key Cobweb Comet Fern Lantern Owl Moth Key Moth Toad Candle Sigh Mist Ghost Raven Hush",
   ]
+}
+
+// Dawn and Dusk, by turns.
+fn seesaw() -> List<Page> { List.filled_by(16, at => triangle().pages[at % 2 * 2]) }
+
+test "a book turns to the very pages that it's given, whatever their indexes" {
+  manuscript = Manuscript { pages: each(triangle().pages, triangle().pages.reversed()) }
+  turned = Book.fresh(manuscript, 1).turned_to(seesaw()) else panic("it was refused")
+  expect turned.pages_in_order() == seesaw() and turned.manuscript == manuscript
+}
+
+test "a book doesn't turn to pages that break any one of its rules" {
+  (dawn, dusk) = (triangle().pages[0], triangle().pages[2])
+  manuscript = each(
+    Manuscript { ..triangle(), rules: Rules { leap: 2 } },
+    Manuscript { ..triangle(), form: back_at(2, 4) },
+    triangle().with_chord(5, :d_minor),
+    triangle().with_bookmark(5, 1),
+    triangle().with_page(0, Page { ..dawn, bar: plain("Dawn", "B.....").bar }),
+    triangle().without_page(2),
+  )
+  expect Book.fresh(manuscript, 1).turned_to(seesaw()) is none
+
+  // These have the wrong length, no opening, no ending, and a page that follows itself.
+  noon = triangle().pages[1]
+  for pages in [[], seesaw()[2..], [noon] + seesaw()[1..], seesaw()[..15] + [noon]] {
+    expect Book.fresh(triangle(), 1).turned_to(pages) is none
+  }
+
+  expect Book.fresh(triangle(), 1).turned_to(seesaw()[..14] + [dusk, dusk]) is none
 }

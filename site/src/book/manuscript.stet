@@ -52,6 +52,13 @@ pub spec fn Manuscript.is_waltz(self, order: [Int]) -> Bool {
     }
 }
 
+// Whether some waltz has these very pages, in this order.
+pub spec fn Manuscript.has_waltz(self, pages: [Page]) -> Bool {
+  pages.size == 16 and any order: List<Int> {
+    @is_waltz(order) and every at in 0..16 { @pages[order[at]] == pages[at] }
+  }
+}
+
 // Whether some pages in a row break none of those rules, leaving aside the reprise, if they begin
 // at the position `first`.
 pub spec fn Manuscript.is_passage(self, first: Int, passage: [Int]) -> Bool {
@@ -74,6 +81,18 @@ fn Manuscript.can_stand(self, at: Int, page: Int) -> Bool {
     and (at < bars_in_waltz - 1 or @pages[page].is_ending)
     and (@bookmarks[at] is none or @bookmarks[at] == page)
     and (@form.chords[at] is none or @form.chords[at] == @pages[page].bar.chord)
+}
+
+pub fn Manuscript.allows(self, order: [Int]) -> Bool {
+  claim result == @is_waltz(order)
+
+  order.size == bars_in_waltz
+    and order.all(page => 0 <= page < @pages.size)
+    and all_positions.all(at => {
+      @can_stand(at, order[at])
+        and (at == 0 or @can_follow(order[at - 1], order[at]))
+        and order[at] == order[@form.source_of(at)]
+    })
 }
 
 pub fn Manuscript.puzzle(self) -> Puzzle {
