@@ -1,0 +1,83 @@
+// The waltzes that shuffles have replaced, and the way back to them.
+import ./book { Book }
+import ./manuscript { Page }
+
+const most_remembered = 20
+
+// The oldest comes first. Each is kept as its pages, since an edit may renumber those or tear one
+// out, and Undo may put it back.
+pub type Memory { pub readonly waltzes: List<List<Page>> }
+  claim @waltzes.size <= 20
+
+pub fn Memory.new() -> Memory { Memory { waltzes: [] } }
+
+pub fn Memory.note_shuffle(edit self, before: Book, after: Book) {
+  spec earlier = old @waltzes
+  claim if before.waltz == after.waltz {
+    @waltzes == earlier
+  } else {
+    @waltzes == earlier[max(0, earlier.size - 19)..] + [before.pages_in_order()]
+  }
+
+  if before.waltz == after.waltz { return }
+  if @waltzes.size == most_remembered { _ = @waltzes.remove(0) }
+  @waltzes.push(before.pages_in_order())
+}
+
+pub fn Memory.can_go_back(self, open_book: Book) -> Bool {
+  claim result == any pages in @waltzes { can_return(open_book, pages) }
+
+  @latest_for(open_book) is not none
+}
+
+// Turns the book to the latest waltz that can come back, or returns false if there's none.
+pub fn Memory.go_back(edit self, edit open_book: Book) -> ignorable Bool {
+  spec earlier = old @waltzes
+  claim identical(open_book.manuscript, old open_book.manuscript)
+  claim result == any pages in earlier { can_return(old open_book, pages) }
+  claim if not result { @waltzes == earlier and identical(open_book, old open_book) }
+
+  // That waltz is forgotten, with any later ones, and none of those could have come back.
+  claim if result {
+    @waltzes.size < earlier.size
+      and @waltzes == earlier[..@waltzes.size]
+      and open_book.pages_in_order() == earlier[@waltzes.size]
+      and open_book.pages_in_order() != (old open_book).pages_in_order()
+      and every later in @waltzes.size + 1..earlier.size {
+        not can_return(old open_book, earlier[later])
+      }
+  }
+
+  (index, turned) = @latest_for(open_book) else return false
+  @waltzes.truncate(index)
+  open_book = turned
+  true
+}
+
+// An edit may have ruled a waltz out, or have brought it back already.
+spec fn can_return(open_book: Book, pages: [Page]) -> Bool {
+  open_book.manuscript.has_waltz(pages) and pages != open_book.pages_in_order()
+}
+
+// The index of the latest waltz that can come back, and the book as it would then be.
+fn Memory.latest_for(self, open_book: Book) -> (Int, Book)? {
+  shown = open_book.pages_in_order()
+  for index, pages in reverse @waltzes {
+    if pages != shown and open_book.turned_to(pages) is some(turned) { return (index, turned) }
+  }
+
+  none
+}
+
+// Going back straight after a shuffle that changed something gives the very same book as before.
+pub proof fn shuffles_can_be_taken_back(memory: Memory, before: Book, after: Book) {
+  require after.manuscript == before.manuscript and after.waltz != before.waltz
+  claim back_from(memory, before, after) == before
+}
+
+spec fn back_from(memory: Memory, before: Book, after: Book) -> Book {
+  var noted = memory, open_book = after
+  noted.note_shuffle(before, after)
+  noted.go_back(edit open_book)
+  open_book
+}
