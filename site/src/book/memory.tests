@@ -1,5 +1,4 @@
 import ./book { Nervousness }
-import ./manuscript { Manuscript }
 import ./samples { triangle }
 import ./starter { starter }
 

@@ -7,6 +7,7 @@ import ../book/book { Book }
 import ../book/form { Form }
 import ../book/lacks { lacks_of }
 import ../book/manuscript { Manuscript, Position, all_positions, bars_in_waltz }
+import ../book/memory { Memory }
 import ../book/prospects { misfits_in }
 import ../book/starter { starter }
 import ../music/chords { Chord }
@@ -28,6 +29,7 @@ pub var open_book = Book(@saved.value, @saved_order.value, 0, new_seed())
 // This is forgotten if the waltz changes in any other way.
 pub var last_shuffle: Shuffle? = none
 pub var shuffles = 0
+var memory = Memory()
 
 pub var history = undo.History<Book>.new(max_steps: 200)
 var is_sliding = false
@@ -35,6 +37,7 @@ var is_sliding = false
 pub live is_unsaved = @saved.has_failed
 pub live manuscript = @open_book.manuscript
 pub live waltz = @open_book.pages_in_order()
+pub live can_go_back = @memory.can_go_back(@open_book)
 pub live count = @manuscript.count_waltzes()
 pub live unmarked = @manuscript.without_bookmarks()
 pub live unmarked_count = @unmarked.count_waltzes()
@@ -55,13 +58,22 @@ task report_unreadable_book {
 
 pub fn shuffle() {
   if @waltz.is_empty() { return }
-  before = @open_book.positions()
+  replaced = copy @open_book
   wanted = settings.chosen.nervousness
   @open_book.shuffle(wanted, new_seed())
-  after = @open_book.positions()
+  @memory.note_shuffle(replaced, @open_book)
+  (before, after) = (replaced.positions(), @open_book.positions())
   @last_shuffle = Shuffle { wanted, changed: all_positions.filter(at => after[at] != before[at]) }
   @shuffles += 1
   @saved_order.set(after)
+}
+
+// This isn't an edit, so it leaves the saved manuscript and the history alone.
+pub fn go_back() -> Bool {
+  if not @memory.go_back(edit @open_book) { return false }
+  @last_shuffle = none
+  @saved_order.set(@open_book.positions())
+  true
 }
 
 pub fn toggle_bookmark(at: Position) {

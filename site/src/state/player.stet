@@ -39,6 +39,16 @@ pub fn shuffle_now() {
   }
 }
 
+// If the book is playing, it breaks off and goes on with the waltz that came back.
+pub fn go_back() {
+  if desk.go_back() and @is_performing {
+    Band.wake()
+    Band.hush()
+    @phase = :shuffling
+    perform()
+  }
+}
+
 action perform() {
   restart if running
 

@@ -133,3 +133,46 @@ test "a reprise that would change bars already heard starts the waltz over" {
   wait(17s)
   expect waltz_in(tab)[2] == "Dawn" and bars_heard()[4..] == bars_named(waltz_in(tab))
 }
+
+test "going back breaks off, pauses, plays the whole of the previous waltz, and shuffles on" {
+  tab = open_tab("/")
+  first = waltz_in(tab)
+  start_playing(tab)
+  wait(20.5s)
+  expect lit_bars(tab) == ["3"] and bars_heard().size == 19
+  tab.click("Previous waltz")
+  wait(1.1s)
+  expect Band.hush.calls.size == 1 and bars_heard().size == 19 and lit_bars(tab).is_empty()
+  wait(16s)
+  expect bars_heard()[19..] == bars_named(first)
+  wait(18s)
+  next = waltz_in(tab)
+  expect differences(first, next).size == 5 and bars_heard()[35..] == bars_named(next)
+}
+
+test "going back as the last chord dies away, or in the pause, isn't shuffled over" {
+  tab = open_tab("/")
+  first = waltz_in(tab)
+  tab.click("Shuffle now")
+  second = waltz_in(tab)
+  start_playing(tab)
+  (time, previous) = each((16.5s, first), (17.5s, second))
+  wait(time)
+  tab.press("b")
+  wait(17s)
+  expect bars_heard() == bars_named(second + previous)
+}
+
+test "going back leaves a resting book at rest, and B with nowhere to go doesn't break off" {
+  tab = open_tab("/")
+  first = waltz_in(tab)
+  tab.click("Shuffle now")
+  tab.press("b")
+  wait(5s)
+  expect bars_heard().is_empty() and Band.rustle.calls.size == 1
+  start_playing(tab)
+  wait(2.5s)
+  tab.press("b")
+  wait(13s)
+  expect bars_heard() == bars_named(first) and Band.hush.calls.size == 1
+}

@@ -13,9 +13,14 @@ pub view Stage() {
     <div class="lectern"><Spellbook/></div>
     <div class="wing">
       <Dial/>
-      <button disabled={desk.waltz.is_empty()} on.click={player.shuffle_now()}>
-        <Icon name={icons.shuffle}/>"Shuffle now"
-      </button>
+      <div class="shuffling">
+        <button disabled={not desk.can_go_back} on.click={player.go_back()}>
+          <Icon name={icons.skip_back}/>"Previous waltz"
+        </button>
+        <button disabled={desk.waltz.is_empty()} on.click={player.shuffle_now()}>
+          <Icon name={icons.shuffle}/>"Shuffle now"
+        </button>
+      </div>
     </div>
   </div>
 }

@@ -9,11 +9,12 @@ import ../state/desk
 import ../state/player
 import ../state/sharing
 
-type Shortcut = perform | shuffle | undo | redo
+type Shortcut = perform | shuffle | go_back | undo | redo
 
 const commands = [
   Command { id: Shortcut.perform, label: "Perform or stop", keys: "p" },
   Command { id: Shortcut.shuffle, label: "Shuffle", keys: "s" },
+  Command { id: Shortcut.go_back, label: "Previous waltz", keys: "b" },
   Command { id: Shortcut.undo, label: "Undo an edit", keys: "mod+z" },
   Command { id: Shortcut.redo, label: "Redo an edit", keys: "mod+shift+z" },
 ]
@@ -25,6 +26,8 @@ pub fn hear_key(event: KeyEvent) {
   match shortcut {
     :perform => if not event.repeat { player.play_or_stop() }
     :shuffle => player.shuffle_now()
+    // There's no way forward, so a key that's held mustn't run through every waltz.
+    :go_back => if not event.repeat { player.go_back() }
     :undo => desk.undo_edit()
     :redo => desk.redo_edit()
   }

@@ -1,0 +1,172 @@
+// Going back to the previous waltz.
+import test_tabs { BrowserTab, css, open_blank_tab, open_tab, wait }
+import ../book/manuscript { Manuscript }
+import ../book/samples { all_alike, back_at }
+import ../sound/band { Band }
+import ../visits { Silence, count_in, differences, link_from, open_with, place, waltz_in }
+
+with test_tabs, Band = Silence {}
+
+// Returns the waltz that it began with, and then each that a shuffle gave.
+fn shuffle(tab: BrowserTab, times: Int) -> List<List<Text>> {
+  var waltzes: List<List<Text>> = [waltz_in(tab)]
+  for _ in 0..times {
+    tab.click("Shuffle now")
+    waltzes.push(waltz_in(tab))
+  }
+
+  waltzes
+}
+
+fn go_back(tab: BrowserTab) -> List<Text> {
+  tab.click("Previous waltz")
+  waltz_in(tab)
+}
+
+test "there's no going back until a shuffle has changed something" {
+  tab = open_tab("/")
+  first = waltz_in(tab)
+  expect tab.is_disabled("Previous waltz")
+  tab.press("b")
+  tab.type("Nervousness", "0")
+  tab.click("Shuffle now")
+  expect tab.is_disabled("Previous waltz")
+  tab.press("b")
+  expect waltz_in(tab) == first and tab.is_visible("The last shuffle changed 0 pages.")
+}
+
+test "each press goes further back, and the next shuffle starts from there" {
+  tab = open_tab("/")
+  always(
+    () => tab.is_disabled("Undo") and count_in(tab) == "14,619,984,946,324",
+    () => {
+      waltzes = shuffle(tab, 3)
+      expect tab.has_text(css("#waltz"), "The last shuffle") and tab.count(css(".changed")) == 5
+      expect go_back(tab) == waltzes[2]
+      expect not tab.has_text(css("#waltz"), "The last shuffle") and tab.count(css(".changed")) == 0
+      tab.press("b")
+      expect waltz_in(tab) == waltzes[1]
+      expect differences(waltzes[1], shuffle(tab, 1)[1]).size == 5
+      expect go_back(tab) == waltzes[1]
+      expect go_back(tab) == waltzes[0] and tab.is_disabled("Previous waltz")
+    },
+  )
+}
+
+test "the book remembers the latest twenty" {
+  set_time_limit(120s)
+  tab = open_tab("/")
+  waltzes = shuffle(tab, 25)
+  for waltz in reverse waltzes[5..25] { expect go_back(tab) == waltz }
+  expect tab.is_disabled("Previous waltz")
+}
+
+test "a MIDI file, a link and a reload all have the waltz that came back" {
+  tab = open_tab("/")
+  for label in ["Classic", "Book", "Save this waltz as MIDI"] { tab.click(label) }
+  noted = shuffle(tab, 1)[0]
+  expect go_back(tab) == noted and count_in(tab) == "104,802,422"
+  for label in ["Book", "Save this waltz as MIDI"] { tab.click(label) }
+  files = tab.downloads().map(file => file.body)
+  expect files.size == 2 and files[1] == files[0]
+  theirs = open_tab(link_from(tab), browser: "friend")
+  wait(1s)
+  expect waltz_in(theirs) == noted
+  tab.reload()
+  expect waltz_in(tab) == noted and tab.is_disabled("Previous waltz")
+}
+
+test "a reload forgets the earlier waltzes" {
+  tab = open_tab("/")
+  waltzes = shuffle(tab, 2)
+  tab.reload()
+  expect waltz_in(tab) == waltzes[2] and tab.is_disabled("Previous waltz")
+}
+
+test "going back leaves a later edit in place, for Undo to take back" {
+  tab = open_tab("/")
+  waltzes = shuffle(tab, 1)
+  tab.type("Widest leap", "5")
+  expect go_back(tab) == waltzes[0]
+  expect tab.value("Widest leap") == "5" and count_in(tab) == "330,546,098,858,073"
+  tab.click("Undo")
+  expect tab.value("Widest leap") == "4" and tab.is_disabled("Undo")
+}
+
+test "going back neither splits a run of slider moves nor drops a step of Redo" {
+  tab = open_tab("/")
+  _ = shuffle(tab, 3)
+  tab.type("Widest leap", "5")
+  _ = go_back(tab)
+  tab.type("Widest leap", "6")
+  tab.click("Undo")
+  expect tab.value("Widest leap") == "4" and tab.is_disabled("Undo")
+  _ = go_back(tab)
+  tab.click("Redo")
+  expect tab.value("Widest leap") == "6" and tab.is_disabled("Redo")
+}
+
+test "each tab remembers its own waltzes" {
+  (first, second) = (open_tab("/"), open_tab("/"))
+  other = waltz_in(second)
+  waltzes = shuffle(first, 1)
+  expect second.is_disabled("Previous waltz")
+  expect go_back(first) == waltzes[0] and waltz_in(second) == other
+
+  // Nor does one tab's going back use up the other's waltzes, or its Undo.
+  second.type("Widest leap", "5")
+  (mine, theirs) = (shuffle(first, 2), shuffle(second, 2))
+  for back in [1, 0] {
+    expect go_back(first) == mine[back] and go_back(second) == theirs[back]
+  }
+
+  expect second.is_enabled("Undo")
+}
+
+test "a book with two waltzes goes back through each time that it had them" {
+  var manuscript = Manuscript { ..all_alike(["X", "Y", "Z"]), form: back_at(8, 9) }
+  for at, page in [1, 0, 1, 0, 1, 2, 1] { manuscript = manuscript.with_bookmark(at + 1, page) }
+  tab = open_with(manuscript)
+  expect count_in(tab) == "2"
+  opened = shuffle(tab, 3)[0]
+  for _ in 0..3 {
+    before = waltz_in(tab)
+    after = go_back(tab)
+    expect differences(before, after) == ["1", "9"] and after[8] == after[0]
+    expect [before[0], after[0]].sorted() == ["X", "Z"]
+  }
+
+  expect waltz_in(tab) == opened and tab.is_disabled("Previous waltz")
+}
+
+test "B is listed under Keys, and goes back just once while it's held" {
+  tab = open_tab("/")
+  waltzes = shuffle(tab, 3)
+  tab.key_down("b")
+  tab.key_repeat("b")
+  tab.key_up("b")
+  expect waltz_in(tab) == waltzes[2]
+  tab.click("Keys")
+  expect tab.texts(css("dt")).has("Previous waltz") and tab.texts(css("dd"))[2] == "B"
+}
+
+test "Previous waltz is beside Shuffle now on any screen, and can be tapped" {
+  tab = open_blank_tab()
+  tab.add_touch_screen()
+  tab.visit("/")
+  first = waltz_in(tab)
+  for width in [320, 360, 861, 1280] {
+    tab.resize(width, 740)
+    (left, right) = (tab.bounding_box("Previous waltz"), tab.bounding_box("Shuffle now"))
+    expect left.y == right.y and 0.0 < right.x - left.x - left.width < 10.0
+    expect right.x + right.width <= F64(width) and min(left.width, left.height) >= 44.0
+    expect not tab.overflows_horizontally("Previous waltz")
+    tab.tap("Shuffle now")
+    tab.tap("Previous waltz")
+    expect waltz_in(tab) == first
+  }
+
+  // The button has just been disabled under the focus, and the keys are still heard.
+  tab.press("s")
+  expect waltz_in(tab) != first
+}
