@@ -24,6 +24,44 @@ pub fn Memory.note_shuffle(edit self, before: Book, after: Book) {
   @waltzes.push(before.pages_in_order())
 }
 
+// A page that's rewritten or renamed is still the same page. No other edit touches what's
+// remembered, so a new page or another book's never takes the place of one that has gone.
+pub fn Memory.note_edit(edit self, before: [Page], after: [Page]) {
+  spec earlier = old @waltzes
+  claim every index in 0..before.size {
+    if is_rewrite(before, after, index) {
+      @waltzes == earlier.map(pages => {
+        pages.map(page => if page == before[index] { after[index] } else { page })
+      })
+    }
+  }
+
+  claim (any index in 0..before.size { is_rewrite(before, after, index) }) or @waltzes == earlier
+
+  index = rewritten_page(before, after) else return
+  @waltzes = @waltzes.map(pages => {
+    pages.map(page => if page == before[index] { after[index] } else { page })
+  })
+}
+
+spec fn is_rewrite(before: [Page], after: [Page], index: Int) -> Bool {
+  before.size == after.size and every at in 0..before.size {
+    (before[at] != after[at]) == (at == index)
+  }
+}
+
+fn rewritten_page(before: [Page], after: [Page]) -> Int? {
+  if before.size != after.size { return none }
+  var found: Int? = none
+  for index, page in before {
+    if page == after[index] { continue }
+    if found is not none { return none }
+    found = index
+  }
+
+  found
+}
+
 pub fn Memory.can_go_back(self, open_book: Book) -> Bool {
   claim result == any pages in @waltzes { can_return(open_book, pages) }
 

@@ -137,7 +137,7 @@ fn adopt(take edited: Book) -> ignorable Bool {
   }
 
   if edited.waltz != @open_book.waltz { @last_shuffle = none }
-  @open_book = edited
+  lay_on_desk(edited)
   @is_sliding = false
   @saved_order.set(@open_book.positions())
   true
@@ -155,10 +155,15 @@ fn save(revision: Manuscript) -> Bool {
 
 // The history goes, or Undo would erase the other tab's work.
 fn follow_other_tab() {
-  @open_book = @open_book.revised(@saved.value, new_seed())
+  lay_on_desk(@open_book.revised(@saved.value, new_seed()))
   @last_shuffle = none
   @history.clear()
   @is_sliding = false
+}
+
+fn lay_on_desk(take edited: Book) {
+  @memory.note_edit(@open_book.manuscript.pages, edited.manuscript.pages)
+  @open_book = edited
 }
 
 pub fn new_seed() -> Int { Random.below(1 << 31) }

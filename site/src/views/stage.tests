@@ -1,9 +1,14 @@
 // Going back to the previous waltz.
 import test_tabs { BrowserTab, css, open_blank_tab, open_tab, wait }
-import ../book/manuscript { Manuscript }
-import ../book/samples { all_alike, back_at }
+import ../book/book { Book }
+import ../book/links { pack }
+import ../book/manuscript { Manuscript, Page }
+import ../book/samples { all_alike, back_at, plain, triangle }
 import ../sound/band { Band }
-import ../visits { Silence, count_in, differences, link_from, open_with, place, waltz_in }
+import ../visits {
+  Silence, choose_chord, choose_reprise, count_in, differences, link_from, open_with, place,
+  waltz_in,
+}
 
 with test_tabs, Band = Silence {}
 
@@ -169,4 +174,85 @@ test "Previous waltz is beside Shuffle now on any screen, and can be tapped" {
   // The button has just been disabled under the focus, and the keys are still heard.
   tab.press("s")
   expect waltz_in(tab) != first
+}
+
+const loved: List<Text> = [
+  "Dawn", "Noon", "Dusk", "Dawn", "Noon", "Dusk", "Dawn", "Noon", "Dusk", "Dawn", "Noon", "Dusk",
+  "Dawn", "Dusk", "Noon", "Dusk",
+]
+
+// The triangle, after a page that no waltz can use, and just shuffled from the loved waltz.
+fn just_shuffled() -> BrowserTab {
+  manuscript = Manuscript { pages: [plain("Stray", "a.....")] + triangle().pages }
+  pages = loved.filter_map(name => manuscript.pages.first_where(page => page.name == name))
+  book = Book.fresh(manuscript, 1).turned_to(pages) else panic("that isn't a waltz")
+  tab = open_tab("/#book={pack(book)}")
+  wait(1s)
+  expect shuffle(tab, 1)[0] == loved
+  tab
+}
+
+fn first_change(tab: BrowserTab) -> Int {
+  differences(loved, waltz_in(tab))[0].to_int() else panic("that isn't a bar")
+}
+
+type Obstacle = bookmark | leap | form | tear_out | blank_book
+
+test "a waltz that an edit rules out doesn't come back until that edit is undone" {
+  tab = just_shuffled()
+  match each(Obstacle.all) {
+    :bookmark => tab.click(place(first_change(tab)))
+    :leap => tab.type("Widest leap", "2")
+    :form => choose_reprise(tab, 2, 9)
+    :tear_out => for label in ["Rewrite Noon", "Tear out"] { tab.click(label) }
+    :blank_book => for label in ["Book", "Start a blank book", "Replace my book"] {
+      tab.click(label)
+    }
+  }
+
+  edited = waltz_in(tab)
+  tab.press("b")
+  expect tab.is_disabled("Previous waltz") and waltz_in(tab) == edited
+  tab.click("Undo")
+  expect go_back(tab) == loved
+}
+
+test "a waltz comes back after edits that it still fits, in this tab or another" {
+  tab = just_shuffled()
+  editor = if each(true, false) { tab } else { open_tab("/") }
+  for label in ["Rewrite Stray", "Tear out", "Rewrite Noon"] { editor.click(label) }
+  editor.type("Name", "Midday")
+  for label in ["Ending", "Keep this page", "Write a page", "Keep this page"] {
+    editor.click(label)
+  }
+
+  editor.click(place(1))
+  choose_chord(editor, 3, "Am")
+  expect go_back(tab) == loved.map(name => name.replace("Noon", "Midday"))
+  expect tab.texts(css("#waltz [aria-pressed=true] .name")) == ["Dawn"]
+}
+
+test "a new page doesn't stand in for a torn one, even with its name and its index" {
+  tab = just_shuffled()
+  for label in ["Rewrite Dusk", "Tear out", "Write a page", "Ending"] { tab.click(label) }
+  tab.type("Name", "Dusk")
+  tab.click("Keep this page")
+  expect waltz_in(tab).size == 16 and tab.is_disabled("Previous waltz")
+}
+
+test "nor do the pages of another book that has as many" {
+  tab = just_shuffled()
+  tab.visit("/#book={pack(Book.fresh(all_alike(["W", "X", "Y", "Z"]), 1))}")
+  wait(1s)
+  tab.click("Replace my book")
+  expect waltz_in(tab).size == 16 and tab.is_disabled("Previous waltz")
+}
+
+test "a waltz that Undo has already brought back is passed over" {
+  tab = open_tab("/")
+  earlier = shuffle(tab, 1)
+  tab.type("Widest leap", "5")
+  _ = shuffle(tab, 1)
+  tab.click("Undo")
+  expect waltz_in(tab) == earlier[1] and go_back(tab) == earlier[0]
 }
