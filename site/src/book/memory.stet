@@ -45,15 +45,20 @@ pub fn Memory.note_edit(edit self, before: [Page], after: [Page]) {
 }
 
 spec fn is_rewrite(before: [Page], after: [Page], index: Int) -> Bool {
-  before.size == after.size and every at in 0..before.size {
-    (before[at] != after[at]) == (at == index)
-  }
+  before.size == after.size
+    and every at in 0..before.size { (before[at] != after[at]) == (at == index) }
 }
 
 fn rewritten_page(before: [Page], after: [Page]) -> Int? {
+  claim if result is some(index) { 0 <= index < before.size }
+  claim every index in 0..before.size { (result == index) == is_rewrite(before, after, index) }
+
   if before.size != after.size { return none }
   var found: Int? = none
   for index, page in before {
+    invariant if found is some(at) { 0 <= at < index }
+    invariant every at in 0..index { (before[at] != after[at]) == (found == at) }
+
     if page == after[index] { continue }
     if found is not none { return none }
     found = index
