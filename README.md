@@ -69,7 +69,7 @@ It's written in Stet, whose pages are experimental. It has only been tried in Ch
 - Going back isn't an edit. It changes no page, rule, form, bookmark or count, and no step of Undo
   or Redo. Those still bring back the waltz that went with their step.
 - A remembered waltz comes back whole or not at all. It's passed over if it has a page that the book
-  no longer has, if it doesn't fit today's tags, rules, form and bookmarks, or if it's the one that's
+  no longer has, if it doesn't fit today's tags, rules, form and bookmarks, or if it's already
   shown. It stays among the twenty, and can come back once it fits, unless you've gone back past it.
 - A page that's renamed or rewritten is still the same page, and comes back as it's now written.
 - A performance breaks off, pauses, plays the waltz that came back from its first bar, and shuffles
@@ -128,6 +128,13 @@ These hold for any book, in every call that returns.
 - **During a waltz, the player gives the synthesizer only what's cued,** and takes the waltz to be
   finished just when it has played sixteen bars. This assumes that Stet's runtime doesn't play a bar
   from inside the player's own call.
+- **Going back straight after a shuffle that changed something gives the very same book** as
+  before it. Such a shuffle is remembered, any other isn't, and only the oldest of twenty gives way.
+- **Going back changes no page, rule, form or bookmark.** It gives the very pages of the latest
+  remembered waltz that's still a waltz and isn't the one shown, and is refused just when there's
+  none. That waltz and any later ones are forgotten, and the earlier ones stay.
+- **An edit leaves the remembered waltzes alone,** unless it changes just one page where it stands.
+  They then have that page as it's now written.
 - **A page is found to have a place at a bar just when some waltz has it there,** and a chord is
   found to be possible just when asking for it leaves a waltz.
 - **The blame for having no waltz goes as "The form" says,** and so does "Not in this form".
@@ -165,11 +172,13 @@ up is checked to be good and free on every call, and the proof about names rests
   moves. Every row is read back, as is every row of the other three chord rules, which are also
   proved to be as they're described, given the chords' notes.
 - That the player keeps time, and goes on to the next waltz.
+- That every shuffle and edit reaches the book's memory, and that going back breaks off a
+  performance, clears the report, is saved, and leaves Undo, Redo and other tabs alone.
 - That the count never overflows, which is tried on 64 pages that all join.
 - That shuffles vary the reprise, and that a book without a form shuffles as it did before.
 - That edits don't make a performance stumble. test/keep_time.py times the built page's scripts with
-  64 pages and a reprise, against the 0.15 s of sound that's scheduled ahead. The slowest took about
-  0.09 s. It leaves out painting, and no real phone has been timed.
+  64 pages, a reprise and twenty remembered waltzes, against the 0.15 s of sound that's scheduled
+  ahead. The slowest took about 0.09 s. It leaves out painting, and no real phone has been timed.
 - A lack's wording, and conjuring, including that five conjured pages rescue any wallflower if the
   offered sides are taken in turn.
 - That renaming a page leaves the waltz alone.
@@ -193,7 +202,8 @@ up is checked to be good and free on every call, and the proof about names rests
 | sound/ | The synthesizer, behind a port that tests can listen to |
 | views/ | What's drawn, with its styles and page tests |
 
-It uses Stet's look, icons, dialog, menus, toasts, shortcuts and extra/undo. It leaves out
+It uses Stet's look, icons, dialog, menus, toasts, shortcuts and extra/undo, though not that
+for going back, which has no way forward and has to pass over some waltzes. It leaves out
 extra/sortable, because the book chooses the order and most drags would break a join, and
 extra/data_table, because the pages are cards of notation with no columns to sort. Stet has no
 dial, so that's an SVG over the browser's own slider.
