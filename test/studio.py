@@ -122,6 +122,10 @@ def open_tab(fragment, seconds):
             tab.call("Page.addScriptToEvaluateOnNewDocument", source=tape + RECORDER)
             tab.call("Page.navigate", url=f"http://127.0.0.1:{server.server_port}/#{fragment}")
             tab.wait_for("Page.loadEventFired")
+
+            # Chromium freezes now and then if its clock is taken over before the page is drawn.
+            drawn = "new Promise(done => requestAnimationFrame(() => requestAnimationFrame(done)))"
+            tab.call("Runtime.evaluate", expression=drawn, awaitPromise=True)
             tab.wait(1)
             yield tab
         finally:
