@@ -58,7 +58,6 @@ def steps(tab, leap):
         "bookmark": press("#waltz .place", 13),
         "leap": lambda: tab.slide("Widest leap", leap + 1),
         "shuffle": lambda: tab.click("Shuffle now"),
-        "previous": lambda: tab.click("Previous waltz"),
         "chord menu": lambda: tab.click("Chord for bar 7"),
         "chord": press("[role=option]:not(:has(i))", 1),
         "page menu": lambda: tab.click("Choose the page for bar 14"),
@@ -71,13 +70,16 @@ def steps(tab, leap):
 def times_for(harmony, leap, reprise):
     with open_tab(link(harmony, leap, reprise), seconds=1) as tab:
         tab.call("Performance.enable", timeDomain="threadTicks")
-
-        # Each edit has to judge the waltzes that are remembered, so there are as many as can be.
-        for _ in range(20):
-            tab.click("Shuffle now")
         tab.click("Perform")
         tab.wait(0.3)
-        return {name: seconds_of(tab, step) for name, step in steps(tab, leap).items()}
+        times = {name: seconds_of(tab, step) for name, step in steps(tab, leap).items()}
+
+        # An edit has to judge each remembered waltz. These come last, as shuffling warms the code.
+        for _ in range(20):
+            tab.click("Shuffle now")
+        for label in ["Previous waltz", "Shuffle now", "Classic"]:
+            times[f"{label}, with a full memory"] = seconds_of(tab, lambda: tab.click(label))
+        return times
 
 
 class KeepingTime(unittest.TestCase):
