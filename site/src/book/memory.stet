@@ -24,8 +24,8 @@ pub fn Memory.note_shuffle(edit self, before: Book, after: Book) {
   @waltzes.push(before.pages_in_order())
 }
 
-// A page that's rewritten or renamed is still the same page. No other edit touches what's
-// remembered, so a new page or another book's never takes the place of one that has gone.
+// If just one page has changed, it was rewritten or renamed, and is still the same page. No other
+// edit touches what's remembered, so a new page can't inherit the place of one that has gone.
 pub fn Memory.note_edit(edit self, before: [Page], after: [Page]) {
   spec earlier = old @waltzes
   claim every index in 0..before.size {
