@@ -178,7 +178,7 @@ up is checked to be good and free on every call, and the proof about names rests
 - That shuffles vary the reprise, and that a book without a form shuffles as it did before.
 - That edits don't make a performance stumble. test/keep_time.py times the built page's scripts with
   64 pages, a reprise and twenty remembered waltzes, against the 0.15 s of sound that's scheduled
-  ahead. The slowest took about 0.09 s. It leaves out painting, and no real phone has been timed.
+  ahead. The slowest took 0.04 to 0.09 s. It leaves out painting, and no real phone has been timed.
 - A lack's wording, and conjuring, including that five conjured pages rescue any wallflower if the
   offered sides are taken in turn.
 - That renaming a page leaves the waltz alone.
