@@ -105,59 +105,75 @@ It's written in Stet, whose pages are experimental. It has only been tried in Ch
 
 ## What's proved
 
-These hold for any book, in every call that returns.
+These hold for any book, but they're about the answers that the rules give. It's only tested that an
+answer always comes, that the controls and the player ask about the current book and dial, and that
+the page shows the answer.
+
+### The waltz
 
 - **The book's waltz keeps the rules.** It has sixteen bars, begins with an opening, closes with an
   ending and has each bookmarked page in its place, and every join obeys the leap and chord rules.
   A leap is measured from one bar's last note to the next one's first.
 - **It has the form.** The reprise is the same pages as the first bars, and each bar has any chord
-  that's asked of it. Below, a waltz means one that has the form, except for wallflowers.
-- **It has a waltz whenever one exists.**
-- **The count is exact.** It's what trying every order of sixteen pages would give.
-- **A shuffle never moves a bookmarked page,** at either of its places if it comes back. No other
-  waltz comes nearer to the dial's number of changed bars, apart from changing nothing when some
-  were wanted.
-- **Each bar that's cued may follow the one just heard,** by the rules of the book that it's cued
-  from, even if that was edited in mid-waltz. A page only follows itself if that's allowed. The
-  first is an opening and the sixteenth an ending. It has any chord that's asked of it, and in the
-  reprise it's the page that was heard the first time.
-- **A waltz goes on while the bars heard so far are how the book's waltz begins.** Its next bar is
-  then always cued. It may start over after an edit even though another waltz begins that way.
-- **An edit leaves the waltz alone if the same pages in the same order are still one.** Otherwise it
-  moves as few bars as it can.
-- **During a waltz, the player gives the synthesizer only what's cued,** and takes the waltz to be
-  finished just when it has played sixteen bars. This assumes that Stet's runtime doesn't play a bar
-  from inside the player's own call.
-- **Going back straight after a shuffle that changed something gives the very same book** as
-  before it. Such a shuffle is remembered, any other isn't, and only the oldest of twenty gives way.
-- **Going back changes no page, rule, form or bookmark.** It gives the very pages of the latest
-  remembered waltz that's still a waltz and isn't the one shown, and is refused just when there's
-  none. That waltz and any later ones are forgotten, and the earlier ones stay.
-- **An edit leaves the remembered waltzes alone,** unless it changes just one page where it stands.
-  They then have that page as it's now written.
-- **A page is found to have a place at a bar just when some waltz has it there,** and a chord is
-  found to be possible just when asking for it leaves a waltz.
-- **The blame for having no waltz goes as "The form" says,** and so does "Not in this form".
-- **A page is found to be unusable just when no waltz has it,** with the bookmarks and the form left
-  out.
-- **A wallflower's lacks are the right kind, on the right side.** A side is at fault if no passage
-  leads that way to a waltz's first or last bar. An opening needs none before it and an ending none
-  after it, but a page with both tags needs one or the other. On such a side it lacks a neighbor if
-  no other page joins it there, and otherwise a way through. With neither side at fault, it lacks a
-  way of another length. A wallflower that no other page joins always lacks a neighbor.
-- **The chords and notes that it asks for are exact.** A bar joins it on that side just when it has
-  one of those chords and its nearer note is in that range. Some bar joins with each of the chords,
-  and at each end of the range.
-- **An open book has no blank, long or repeated name,** going by its spelling, wherever it came
-  from. Mending names leaves the good ones, the bars, the tags, the rules, the form and the
-  bookmarks as they were.
-- **An edit changes only what it's about.** A draft replaces the page that was opened, or else is
-  added, and is accepted just when there's room and its name is good and free. Setting a bookmark
-  leaves the others, and so does tearing out a page, apart from its own. None of those changes the
-  form, and asking for a chord leaves the rest of the form.
+  that's asked of it.
+- **The book has a waltz whenever one exists.**
+- **The count is exact.** It's what trying every order of sixteen pages against those rules would
+  give.
+- **A shuffle never moves a bookmarked page,** at either of its places in a reprise.
+- **A shuffle changes as near to the dial's number of bars as it can.** Above 0, it only changes
+  nothing if there's no other waltz.
 
-The proofs stop at these values. Apart from the player's, none is about the handlers or the views,
-so it's only tested that those pass in the current book and dial, and show what comes back.
+### Performing
+
+- **Each bar that's played may follow the one just heard,** even if the book was edited in
+  mid-waltz. A page only follows itself if that's allowed. The first bar is an opening and the
+  sixteenth an ending, and each keeps to the bookmarks and the form.
+- **The next bar is the book's own, as long as its waltz begins with the bars heard so far.**
+  Otherwise no bar is chosen, even if some other waltz begins that way.
+- **During a waltz, the player gives the synthesizer only those bars,** and takes the waltz to be
+  finished just when it has played sixteen. This assumes that Stet's runtime doesn't slip in a bar
+  of its own.
+
+### Editing
+
+- **An edit leaves the waltz alone if the same pages in the same order are still one.** Otherwise it
+  moves as few bars as it can. How a renamed or torn page counts toward that is only tested. Undo,
+  Redo and opening another book are different, since each brings its own waltz.
+- **Keeping a page replaces the one that you opened, or else adds it,** and changes nothing else.
+  It's accepted just when there's room, and its name is good and free.
+- **Setting a bookmark changes only that bookmark, and tearing out a page takes only that page and
+  its bookmarks.** Asking for a chord leaves the rest of the form. That a change to the form or the
+  rules leaves the rest of the book alone is only tested.
+- **An open book has no blank, long or repeated name,** wherever it came from. Mending bad names
+  changes nothing else.
+
+### Previous waltz
+
+- **Going back straight after a shuffle that changed something gives the very same book** as
+  before it. Only such shuffles are remembered, and only the oldest of twenty gives way.
+- **Going back changes no page, rule, form or bookmark.** It gives the latest remembered waltz that
+  still fits the book and isn't the one shown, and is refused just when there's none. That waltz and
+  any later ones are forgotten, and the earlier ones stay.
+- **When just one page of the book changes, the remembered waltzes take the new page in its place.**
+  No other edit alters them. It isn't proved that they stay the waltzes that you heard, and
+  REVIEWS.md has two cases where they don't.
+
+### Advice
+
+- **A bar's menu has just the pages that some waltz has at that bar,** given the other bookmarks. A
+  chord is marked just when asking for it would leave no waltz.
+- **The blame for having no waltz goes as "The form" says,** and so does "Not in this form".
+- **A page is a wallflower just when no waltz can use it,** leaving out the bookmarks and the form.
+- **A wallflower is told the right thing that it lacks, on the right side.**
+  - A side is at fault if no run of pages leads that way to an opening or an ending within sixteen
+    bars. An opening needs none before it and an ending none after it, but a page with both tags
+    needs one or the other.
+  - On such a side it lacks a neighbor if no other page joins it there, and otherwise a way through.
+    One that no other page joins at all always lacks a neighbor.
+  - With neither side at fault, it lacks a way of another length.
+- **The chords and notes that a wallflower asks for are exact.** A bar joins it on that side just
+  when it has one of those chords and its nearer note is in that range. Some bar joins with each of
+  the chords, and at each end of the range.
 
 ## What's checked as it runs
 
