@@ -131,6 +131,22 @@ class Synthesizer(unittest.TestCase):
         self.assertLess(peak(sound, 2.5, 3), 0.001)
         self.assertEqual(heard(sound, 3 + LEAD), scored(0))
 
+    def test_perform_cuts_off_a_tried_bar_and_is_as_prompt_as_from_silence(self):
+        with open_tab(link(), seconds=7) as tab:
+            tab.slide("Tempo", 90)
+            tab.click("Rewrite f_major")
+            tab.wait(1)
+            tab.click("Hear it")
+            tab.click("Cancel")
+            tab.wait(0.5)
+            perform(tab)
+            tab.wait(6)
+            sound = tab.recording()
+
+        self.assertEqual(struck(sound, MELODY, LEAD), "A6")
+        for at, page in enumerate(WALTZ[:3]):
+            self.assertEqual(heard(sound, 0.5 + LEAD + at * BAR), scored(page), f"bar {at + 1}")
+
     def test_only_the_latest_bar_is_heard_after_the_sound_was_suspended(self):
         with open_tab(link(), seconds=4) as tab:
             perform(tab)

@@ -176,3 +176,21 @@ test "going back leaves a resting book at rest, and B with nowhere to go doesn't
   wait(13s)
   expect bars_heard() == bars_named(first) and Band.hush.calls.size == 1
 }
+
+// Whether the band was hushed after one bar was given to it, and before the next.
+fn is_cut_off(bar: Int) -> Bool {
+  (this, next) = (Band.play.calls[bar], Band.play.calls[bar + 1])
+  Band.hush.calls.any(call => this.start_index < call.start_index < next.start_index)
+}
+
+test "a performance cuts off a tried bar, however the editor was closed, and opens at once" {
+  tab = open_tab("/")
+  tab.type("Tempo", "90")
+  for label in ["Rewrite Banshee", "Hear it"] { tab.click(label) }
+  way_out = each("escape", "Cancel", "Keep this page")
+  if way_out == "escape" { tab.press(way_out) } else { tab.click(way_out) }
+  wait(500ms)
+  if each(true, false) { tab.click("Perform") } else { tab.press("p") }
+  expect bars_heard() == bars_named(["Banshee", waltz_in(tab)[0]]) and lit_bars(tab) == ["1"]
+  expect is_cut_off(0)
+}
