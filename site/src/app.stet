@@ -3,6 +3,7 @@ import widgets/toasts
 import ./sound/band { Band }
 import ./sound/synth { Synth }
 import ./state/drafting
+import ./state/player
 import ./views/editor { Editor }
 import ./views/form { FormPanel }
 import ./views/rules { RulesPanel }
@@ -12,6 +13,9 @@ import ./views/toolbar { Toolbar, hear_key }
 import ./views/waltz { Waltz }
 
 with Band = Synth {}
+
+// Whatever starts a performance first cuts off all that may still be sounding.
+claim before player.perform() { Synth.hush called }
 
 view Page() {
   <main class="dark" on.keydown={hear_key(event)}>
