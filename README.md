@@ -90,6 +90,8 @@ It's written in Stet, whose pages are experimental. It has only been tried in Ch
 - An edit moves the fewest bars that it can, even if they've been heard. The waltz then breaks off
   and starts over. Stop, Shuffle now, Previous waltz and opening a page break it off too. A pause
   parts each waltz from the next, so that isn't a join.
+- A performance cuts off whatever is still sounding as it starts, such as a bar that you tried in
+  the editor, and its opening comes as promptly as it does from silence.
 - If the sound stalls, its bars wait their turn, and it's behind the page until the pauses between
   waltzes make that up. If it stands still from one bar line to the next, it skips ahead.
 - Tabs share one book. An edit is turned away, with a notice, if another tab has saved a change that
@@ -133,6 +135,8 @@ the page shows the answer.
 - **During a waltz, the player gives the synthesizer only those bars,** and takes the waltz to be
   finished just when it has played sixteen. This assumes that Stet's runtime doesn't slip in a bar
   of its own.
+- **Whatever starts a performance first tells the synthesizer to fall silent.** That it then does,
+  and that a pause parts one waltz from the next, are only tested.
 
 ### Editing
 
@@ -203,9 +207,9 @@ up is checked to be good and free on every call, and the proof about names rests
   controls, the form's controls and marks, Classic, undo, saving, asking before work is lost, two
   tabs at once, links and MIDI.
 - The sound. test/listen.py runs the built page with its audio rendered to samples, and checks each
-  note's pitch and eighth in a waltz that has all ten chords. It also checks Stop, stalled and
-  suspended audio, clipping, the quiver, the rustle and the chime. It can't tell whether any of that
-  is pleasant, and uses no real audio device.
+  note's pitch and eighth in a waltz that has all ten chords. It also checks Stop, a tried bar
+  that's cut off, stalled and suspended audio, clipping, the quiver, the rustle and the chime. It
+  can't tell whether any of that is pleasant, and uses no real audio device.
 
 ## The code
 

@@ -18,6 +18,7 @@ pub fn play_or_stop() {
   if @is_performing { return stop() }
   if desk.waltz.is_empty() { return }
   Band.wake()
+  Band.hush()
   perform()
 }
 

@@ -42,7 +42,7 @@ test "Stop silences the book, and Perform begins again from the opening" {
   wait(1.5s)
   tab.click("Stop")
   wait(30s)
-  expect bars_heard().size == 2 and Band.hush.calls.size == 1 and lit_bars(tab).is_empty()
+  expect bars_heard().size == 2 and Band.hush.calls.size == 2 and lit_bars(tab).is_empty()
   tab.click("Perform")
   expect lit_bars(tab) == ["1"]
 }
@@ -120,7 +120,7 @@ test "a reprise that's still to come is played without a break, and in the next 
   choose_reprise(tab, 4, 9)
   wait(31s)
   heard = bars_heard()
-  expect heard.size == 32 and Band.hush.calls.size == 0
+  expect heard.size == 32 and Band.hush.calls.size == 1
   expect heard[8..12] == heard[..4] and heard[24..28] == heard[16..20]
 }
 
@@ -142,7 +142,7 @@ test "going back breaks off, pauses, plays the whole of the previous waltz, and 
   expect lit_bars(tab) == ["3"] and bars_heard().size == 19
   tab.click("Previous waltz")
   wait(1.1s)
-  expect Band.hush.calls.size == 1 and bars_heard().size == 19 and lit_bars(tab).is_empty()
+  expect Band.hush.calls.size == 2 and bars_heard().size == 19 and lit_bars(tab).is_empty()
   wait(16s)
   expect bars_heard()[19..] == bars_named(first)
   wait(18s)
@@ -174,7 +174,7 @@ test "going back leaves a resting book at rest, and B with nowhere to go doesn't
   wait(2.5s)
   tab.press("b")
   wait(13s)
-  expect bars_heard() == bars_named(first) and Band.hush.calls.size == 1
+  expect bars_heard() == bars_named(first) and Band.hush.calls.size == 2
 }
 
 // Whether the band was hushed after one bar was given to it, and before the next.

@@ -58,7 +58,9 @@ test "a rule that's tightened during a waltz holds from the very next join" {
   wait(500ms)
   tab.type("Widest leap", "1")
   wait(17s)
-  heard = bars_heard()[Band.hush.calls.size..]
+
+  // Perform hushes the band once, and a second time means that the first bar was given up.
+  heard = bars_heard()[Band.hush.calls.size - 1..]
   expect heard.size >= 14
   for at in 1..heard.size { expect Rules { leap: 1 }.can_join(heard[at - 1], heard[at]) }
 }
