@@ -98,11 +98,21 @@ test "going back leaves a later edit in place, for Undo to take back" {
   expect tab.value("Widest leap") == "4" and tab.is_disabled("Undo")
 }
 
-test "going back neither splits a run of slider moves nor drops a step of Redo" {
+test "going back ends a run of slider moves" {
+  tab = open_tab("/")
+  waltzes = shuffle(tab, 1)
+  tab.type("Widest leap", "5")
+  expect go_back(tab) == waltzes[0]
+  tab.type("Widest leap", "2")
+  tab.click("Undo")
+  expect tab.value("Widest leap") == "5" and waltz_in(tab) == waltzes[0]
+  tab.click("Undo")
+  expect tab.value("Widest leap") == "4" and waltz_in(tab) == waltzes[1] and tab.is_disabled("Undo")
+}
+
+test "going back doesn't drop a step of Redo" {
   tab = open_tab("/")
   _ = shuffle(tab, 3)
-  tab.type("Widest leap", "5")
-  _ = go_back(tab)
   tab.type("Widest leap", "6")
   tab.click("Undo")
   expect tab.value("Widest leap") == "4" and tab.is_disabled("Undo")

@@ -1,4 +1,4 @@
-import test_tabs { open_tab }
+import test_tabs { open_tab, wait }
 import ../book/samples { triangle }
 import ../sound/band { Band }
 import ../visits { Silence, count_in, open_with, place, waltz_in }
@@ -27,6 +27,29 @@ test "a run of slider moves is one step to undo" {
   tab.click("Undo")
   tab.click("Undo")
   expect tab.value("Widest leap") == "4" and tab.is_disabled("Undo")
+}
+
+test "a shuffle ends a run of slider moves, even in a performance" {
+  tab = open_tab("/")
+  first = waltz_in(tab)
+  tab.type("Widest leap", "12")
+  if each(true, false) {
+    for _ in 0..3 { tab.click("Shuffle now") }
+  } else {
+    tab.type("Tempo", "240")
+    tab.click("Perform")
+    wait(43s)
+  }
+
+  loved = waltz_in(tab)
+  expect Band.rustle.calls.size == 3 and loved != first
+  tab.type("Widest leap", "3")
+  tab.click("Undo")
+  expect tab.value("Widest leap") == "12" and waltz_in(tab) == loved
+  expect count_in(tab) == "53,011,983,383,337,462"
+  tab.click("Undo")
+  expect tab.value("Widest leap") == "4" and waltz_in(tab) == first
+  expect count_in(tab) == "14,619,984,946,324" and tab.is_disabled("Undo")
 }
 
 test "Undo can't erase another tab's work" {
