@@ -1,4 +1,5 @@
-import test_tabs { open_tab, wait }
+import random
+import test_tabs { BrowserTab, open_tab, wait }
 import ../book/samples { triangle }
 import ../sound/band { Band }
 import ../visits { Silence, count_in, open_with, place, waltz_in }
@@ -50,6 +51,68 @@ test "a shuffle ends a run of slider moves, even in a performance" {
   tab.click("Undo")
   expect tab.value("Widest leap") == "4" and waltz_in(tab) == first
   expect count_in(tab) == "14,619,984,946,324" and tab.is_disabled("Undo")
+}
+
+type Move = slide | switch | shuffle | idle_shuffle | go_back | undo | redo
+
+data Sight { leap: Text, may_repeat: Bool, waltz: List<Text> }
+
+fn sight_of(tab: BrowserTab) -> Sight {
+  may_repeat = tab.is_checked("A page may follow itself")
+  Sight { leap: tab.value("Widest leap"), may_repeat, waltz: waltz_in(tab) }
+}
+
+// Makes the moves between two of the slider, and then undoes all that it can. It keeps two plain
+// stacks of what the page showed, to say what Undo and Redo should give.
+fn check_undo(between: [Move]) {
+  tab = open_with(triangle())
+  var undos = List<Sight>(), redos = List<Sight>(), is_in_run = false
+  for move in [Move.slide] + between + [Move.slide] {
+    before = sight_of(tab)
+    match move {
+      :slide => tab.type("Widest leap", if before.leap == "5" { "6" } else { "5" })
+      :switch => tab.click("A page may follow itself")
+      :shuffle | :idle_shuffle => {
+        tab.type("Nervousness", if move == :shuffle { "5" } else { "0" })
+        tab.click("Shuffle now")
+      }
+      :go_back => tab.press("b")
+      :undo => {
+        tab.press("ctrl+z")
+        if not undos.is_empty() { redos.push(before) }
+        expect sight_of(tab) == (undos.pop() else before)
+      }
+      :redo => {
+        tab.press("ctrl+shift+z")
+        if not redos.is_empty() { undos.push(before) }
+        expect sight_of(tab) == (redos.pop() else before)
+      }
+    }
+
+    if move == :switch or (move == :slide and not is_in_run) {
+      undos.push(before)
+      redos.clear()
+    }
+
+    if sight_of(tab) != before { is_in_run = move == :slide }
+  }
+
+  for sight in reverse undos {
+    tab.click("Undo")
+    expect sight_of(tab) == sight
+  }
+
+  expect tab.is_disabled("Undo")
+}
+
+test "Undo gives what was there just before one edit, whatever came between" {
+  set_time_limit(120s)
+  var rng = random.new(each(0..4))
+  check_undo(List.filled_by(40, _ => Move.all[rng.below(Move.all.size)]))
+}
+
+test "only what changes the book or its waltz ends a run of slider moves" {
+  check_undo(each([], [Move.shuffle, :slide]) + [each(Move.all)])
 }
 
 test "Undo can't erase another tab's work" {
