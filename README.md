@@ -90,6 +90,9 @@ It's written in Stet, whose pages are experimental. It has only been tried in Ch
 - An edit moves the fewest bars that it can, even if they've been heard. The waltz then breaks off
   and starts over. Stop, Shuffle now, Previous waltz and opening a page break it off too. A pause
   parts each waltz from the next, so that isn't a join.
+- Undo takes back one edit, and gives the waltz that you had just before it. Moves of the leap's
+  slider are one step while nothing else changes the book or its waltz between them. A shuffle that
+  changes something ends the run, even in a performance, and so does going back. Neither is a step.
 - A performance cuts off whatever is still sounding as it starts, such as a bar that you tried in
   the editor, and its opening comes as promptly as it does from silence.
 - If the sound stalls, its bars wait their turn, and it's behind the page until the pauses between

@@ -32,6 +32,8 @@ pub var shuffles = 0
 var memory = Memory()
 
 pub var history = undo.History<Book>.new(max_steps: 200)
+
+// Whether the last thing to change the book or its waltz was the leap's slider.
 var is_sliding = false
 
 pub live is_unsaved = @saved.has_failed
@@ -65,6 +67,7 @@ pub fn shuffle() {
   (before, after) = (replaced.positions(), @open_book.positions())
   @last_shuffle = Shuffle { wanted, changed: all_positions.filter(at => after[at] != before[at]) }
   @shuffles += 1
+  if after != before { @is_sliding = false }
   @saved_order.set(after)
 }
 
@@ -72,6 +75,7 @@ pub fn shuffle() {
 pub fn go_back() -> Bool {
   if not @memory.go_back(edit @open_book) { return false }
   @last_shuffle = none
+  @is_sliding = false
   @saved_order.set(@open_book.positions())
   true
 }
