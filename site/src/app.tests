@@ -57,6 +57,36 @@ test "the waltz and the dial outlast a reload" {
   expect waltz_in(tab) == before and tab.value("Nervousness") == "9"
 }
 
+test "each of two tabs reloads at its own waltz, and a new tab opens at the one saved last" {
+  (first, second) = (open_tab("/"), open_tab("/"))
+  mine = waltz_in(first)
+  for label in ["Shuffle now", "Previous waltz"] { first.click(label) }
+  if each(true, false) {
+    second.click("Shuffle now")
+  } else {
+    second.click("Perform")
+    second.hide()
+    wait(20s)
+    second.show()
+  }
+
+  theirs = waltz_in(second)
+  expect theirs != mine
+  for tab in each([first, second], [second, first]) { tab.reload() }
+  expect waltz_in(first) == mine and waltz_in(second) == theirs
+  expect first.is_disabled("Previous waltz") and second.is_disabled("Previous waltz")
+  expect waltz_in(open_tab("/")) == theirs
+}
+
+test "a newcomer's first waltz outlasts a reload" {
+  tab = open_tab("/")
+  first = waltz_in(tab)
+  tab.reload()
+  expect waltz_in(tab) == first and waltz_in(open_tab("/")) == first
+  tab.click("Shuffle now")
+  expect waltz_in(tab) != first and waltz_in(open_tab("/")) == waltz_in(tab)
+}
+
 test "damaged storage leaves a book that works" {
   tab = open_tab("/")
   tab.store(:local, "manuscript", `{"pages":[],"bookmarks":[7]}`)
