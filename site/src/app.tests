@@ -1,6 +1,9 @@
 import json
-import test_tabs { css, open_tab, wait }
-import ./book/samples { mended_names, misnamed, triangle }
+import test_tabs { BrowserTab, css, open_tab, wait }
+import ./book/book { Book }
+import ./book/links { pack }
+import ./book/manuscript { Manuscript }
+import ./book/samples { all_alike, mended_names, misnamed, plain, triangle }
 import ./visits { Silence, count_in, differences, open_with, pages_in, waltz_in }
 
 with test_tabs, Band = Silence {}
@@ -85,6 +88,41 @@ test "a newcomer's first waltz outlasts a reload" {
   expect waltz_in(tab) == first and waltz_in(open_tab("/")) == first
   tab.click("Shuffle now")
   expect waltz_in(tab) != first and waltz_in(open_tab("/")) == waltz_in(tab)
+}
+
+type Turn = nothing | shuffle | go_back | tear_out | undo | link
+
+// These are all the ways in which a tab comes by a waltz.
+fn take_turn(tab: BrowserTab, turn: Turn) {
+  if turn is :shuffle | :go_back { tab.click("Shuffle now") }
+  if turn is :go_back { tab.click("Previous waltz") }
+  if turn is :tear_out | :undo {
+    for label in ["Rewrite {waltz_in(tab)[0]}", "Tear out"] { tab.click(label) }
+  }
+
+  if turn is :undo { tab.click("Undo") }
+  if turn is :link {
+    tab.visit("/#book={pack(Book.fresh(all_alike(pages_in(tab).reversed()), 1))}")
+    wait(1s)
+    tab.click("Replace my book")
+  }
+}
+
+test "a reload keeps the waltz that's shown, however it came and whatever another tab did" {
+  tabs = [open_with(all_alike(["V", "W", "X", "Y", "Z"])), open_tab("/")]
+  for tab in tabs { take_turn(tab, each(Turn.all)) }
+  shown = tabs.map(waltz_in)
+  for tab in tabs { tab.reload() }
+  expect tabs.map(waltz_in) == shown
+}
+
+test "a reload keeps the waltz even if the pages were renumbered without this tab hearing" {
+  tab = open_with(Manuscript { pages: [plain("Stray", "a.....")] + triangle().pages })
+  tab.click("Shuffle now")
+  shown = waltz_in(tab)
+  tab.store(:local, "manuscript", json.encode(triangle()), is_heard: false)
+  tab.reload()
+  expect waltz_in(tab) == shown and not pages_in(tab).has("Stray")
 }
 
 test "damaged storage leaves a book that works" {
