@@ -97,6 +97,9 @@ It's written in Stet, whose pages are experimental. It has only been tried in Ch
   the editor, and its opening comes as promptly as it does from silence.
 - If the sound stalls, its bars wait their turn, and it's behind the page until the pauses between
   waltzes make that up. If it stands still from one bar line to the next, it skips ahead.
+- Whenever the book could be saved, a reload opens at the waltz that this tab was showing, even if
+  it has never shuffled. A new tab opens at the waltz that was saved last, by a shuffle, an edit or
+  going back in any tab, or else at the first that this browser showed.
 - Tabs share one book. An edit is turned away, with a notice, if another tab has saved a change that
   this one hadn't heard of. If this tab's own save had failed, it stays unsaved instead.
 - A crash may lose the latest edits: a few seconds of them, or at worst a minute.

@@ -1,5 +1,5 @@
 import json
-import test_tabs { BrowserTab, css, open_tab, wait }
+import test_tabs { BrowserTab, css, open_blank_tab, open_tab, wait }
 import ./book/book { Book }
 import ./book/links { pack }
 import ./book/manuscript { Manuscript }
@@ -116,6 +116,12 @@ test "a reload keeps the waltz that's shown, however it came and whatever anothe
   expect tabs.map(waltz_in) == shown
 }
 
+test "a new tab opens at the waltz that was saved last, however it came" {
+  tab = open_with(all_alike(["V", "W", "X", "Y", "Z"]))
+  take_turn(tab, each(Turn.all))
+  expect waltz_in(open_tab("/")) == waltz_in(tab)
+}
+
 test "a reload keeps the waltz even if the pages were renumbered without this tab hearing" {
   tab = open_with(Manuscript { pages: [plain("Stray", "a.....")] + triangle().pages })
   tab.click("Shuffle now")
@@ -129,8 +135,27 @@ test "damaged storage leaves a book that works" {
   tab = open_tab("/")
   tab.store(:local, "manuscript", `{"pages":[],"bookmarks":[7]}`)
   tab.store(:local, "order", each("[1,2]", "[-1,99,0,0,0,0,0,0,0,0,0,0,0,0,0,0]"))
+  tab.store(:session, "open book", "e30")
   tab.reload()
   expect waltz_in(tab).size == 16
+}
+
+test "a tab opens without a complaint while storage is full" {
+  tab = open_blank_tab()
+  tab.set_storage_full(true)
+  tab.visit("/")
+  expect waltz_in(tab).size == 16 and not tab.has_text(css("body"), "saved")
+  tab.click("Shuffle now")
+  expect tab.has_text(css("body"), "saved")
+}
+
+test "a tab that was open before tabs kept their own waltzes reloads at the saved one" {
+  tab = open_tab("/")
+  tab.click("Shuffle now")
+  shown = waltz_in(tab)
+  tab.store(:session, "open book", none)
+  tab.reload()
+  expect waltz_in(tab) == shown
 }
 
 test "a book that was saved with bad names opens with all of its pages" {

@@ -1,4 +1,5 @@
 // The book that's on the desk, and every way to change it.
+import json
 import storage
 import extra/undo
 import widgets/dialog
@@ -6,6 +7,7 @@ import widgets/toasts
 import ../book/book { Book }
 import ../book/form { Form }
 import ../book/lacks { lacks_of }
+import ../book/links { pack, unpack }
 import ../book/manuscript { Manuscript, Position, all_positions, bars_in_waltz }
 import ../book/memory { Memory }
 import ../book/prospects { misfits_in }
@@ -20,11 +22,14 @@ type SavedOrder = List<Int?> where it.size == bars_in_waltz
 
 const no_order: SavedOrder = List.filled(bars_in_waltz, none)
 
-// Tabs share the manuscript, but each shuffles by itself. The order is only read as a tab opens.
-live saved = storage.slot("manuscript", starter, on.outside_change: follow_other_tab())
-live saved_order = storage.slot("order", no_order)
+const order_key = "order"
+const own_book_key = "open book"
 
-pub var open_book = Book(@saved.value, @saved_order.value, 0, new_seed())
+// Tabs share the manuscript, but each shuffles by itself. The order is only read by a new tab.
+live saved = storage.slot("manuscript", starter, on.outside_change: follow_other_tab())
+live saved_order = storage.slot(order_key, no_order)
+
+pub var open_book = reopened() else Book(@saved.value, @saved_order.value, 0, new_seed())
 
 // This is forgotten if the waltz changes in any other way.
 pub var last_shuffle: Shuffle? = none
@@ -56,6 +61,27 @@ task report_unreadable_book {
     kind: :error,
     duration: 0s,
   )
+}
+
+// The whole book is kept, since another tab may renumber the pages before this one reloads.
+task keep_for_reload {
+  restart on @open_book
+
+  if not Storage.set(:session, own_book_key, pack(@open_book)) {
+    // The order that the tabs share is a better guess than a waltz that this one has left.
+    _ = Storage.set(:session, own_book_key, none)
+  }
+}
+
+// Opening a tab is no reason to save over another's waltz, or to complain that storage is full.
+task save_first_order {
+  _ = Storage.set_if_unchanged(:local, order_key, none, json.encode(@open_book.positions()))
+}
+
+// The saved manuscript, open at the waltz that this tab had before a reload.
+fn reopened() -> Book? {
+  own = try unpack(try Storage.get(:session, own_book_key), new_seed())
+  own.revised(@saved.value, new_seed())
 }
 
 pub fn shuffle() {
