@@ -258,6 +258,33 @@ test "nor do the pages of another book that has as many" {
   expect waltz_in(tab).size == 16 and tab.is_disabled("Previous waltz")
 }
 
+// Shuffles until the waltz has this page, and then once more. Returns the waltzes it replaced.
+fn shuffle_past(tab: BrowserTab, name: Text) -> List<List<Text>> {
+  var replaced = List<List<Text>>()
+  while not (replaced.last()?.has(name) else false) { replaced.push(shuffle(tab, 1)[0]) }
+  replaced
+}
+
+fn loosen_rules(tab: BrowserTab) {
+  tab.click("Wild")
+  tab.type("Widest leap", "21")
+}
+
+test "the first book's Mole doesn't stand in for the page that had replaced it" {
+  tab = open_tab("/")
+  loosen_rules(tab)
+  for label in ["Rewrite Mole", "Tear out", "Write a page", "Keep this page"] { tab.click(label) }
+  replaced = shuffle_past(tab, "Bramble")
+  for label in ["Book", "Bring back the first book", "Replace my book"] { tab.click(label) }
+  loosen_rules(tab)
+  if each(true, false) {
+    expect go_back(tab) == replaced[replaced.size - 2]
+  } else {
+    for _ in 0..3 { tab.click("Undo") }
+    expect go_back(tab) == replaced[replaced.size - 1]
+  }
+}
+
 test "a waltz that Undo has already brought back is passed over" {
   tab = open_tab("/")
   earlier = shuffle(tab, 1)
