@@ -4,6 +4,7 @@ import ../book/book { Book }
 import ../book/links { pack }
 import ../book/manuscript { Manuscript, Page }
 import ../book/samples { all_alike, back_at, plain, triangle }
+import ../music/bars { written }
 import ../sound/band { Band }
 import ../visits {
   Silence, choose_chord, choose_reprise, count_in, differences, link_from, open_with, place,
@@ -283,6 +284,48 @@ test "the first book's Mole doesn't stand in for the page that had replaced it" 
     for _ in 0..3 { tab.click("Undo") }
     expect go_back(tab) == replaced[replaced.size - 1]
   }
+}
+
+// Opens another book like that one, but with this page for Noon.
+fn open_variant(tab: BrowserTab, noon: Page, stray: Text = "Stray") {
+  pages = [plain(stray, "a.....")] + triangle().with_page(1, noon).pages
+  tab.visit("/#book={pack(Book.fresh(Manuscript { pages }, 2))}")
+  wait(1s)
+  tab.click("Replace my book")
+}
+
+test "no page of another book stands for one that it differs from, in this tab or another" {
+  tab = just_shuffled()
+  opener = if each(true, false) { tab } else { open_tab("/") }
+  noon = triangle().pages[1]
+  open_variant(
+    opener,
+    each(
+      Page { ..noon, name: "Midday" },
+      Page { ..noon, bar: written(:a_minor, "B..A..") },
+      Page { ..noon, bar: written(:d_minor, "B.....") },
+      Page { ..noon, is_opening: true },
+      Page { ..noon, is_ending: true },
+    ),
+  )
+  expect tab.is_disabled("Previous waltz")
+  for label in ["Undo", "Redo"] { opener.click(label) }
+  expect tab.is_disabled("Previous waltz")
+
+  // Nor does Undo take a waltz of that book for one of this.
+  _ = shuffle(tab, 1)
+  opener.click("Undo")
+  expect go_back(tab) == loved
+}
+
+test "a page of another book that's just like a remembered one stands for it from then on" {
+  tab = just_shuffled()
+  editor = if each(true, false) { tab } else { open_tab("/") }
+  open_variant(editor, triangle().pages[1], stray: "Waif")
+  for label in [place(1), "Lift all bookmarks", "Rewrite Noon"] { editor.click(label) }
+  editor.type("Name", "Midday")
+  editor.click("Keep this page")
+  expect go_back(tab) == loved.map(name => name.replace("Noon", "Midday"))
 }
 
 test "a waltz that Undo has already brought back is passed over" {
