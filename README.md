@@ -71,7 +71,12 @@ It's written in Stet, whose pages are experimental. It has only been tried in Ch
 - A remembered waltz comes back whole or not at all. It's passed over if it has a page that the book
   no longer has, if it doesn't fit today's tags, rules, form and bookmarks, or if it's already
   shown. It stays among the twenty, and can come back once it fits, unless you've gone back past it.
-- A page that's renamed or rewritten is still the same page, and comes back as it's now written.
+- A page that's renamed or rewritten, in any tab, is still the same page, and comes back as it's now
+  written.
+- Opening another book, in any tab, never rewrites a page. Only a page that's just like the
+  remembered one, in name, notes, chord and tags, may stand for it there. The saved book has a
+  number that tells the tabs which book it is. A tab that's still running an older version of this
+  page doesn't keep that number, so its new book may be taken as a rewrite, or the reverse.
 - A performance breaks off, pauses, plays the waltz that came back from its first bar, and shuffles
   on from there. A book at rest stays silent.
 - The last shuffle's report and marks go. A reload, a link and a MIDI file have the waltz that came

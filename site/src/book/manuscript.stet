@@ -26,6 +26,8 @@ pub data Manuscript is Json {
   // For each position in the waltz, the index of the page that's held there.
   bookmarks: List<Int?> = List.filled(bars_in_waltz, none),
   form: Form = Form {},
+  // Edits keep this, and opening another book changes it, so that any tab can tell which it was.
+  edition: Int = 0,
 }
   where pages.size <= most_pages
     and bookmarks.size == bars_in_waltz
@@ -120,20 +122,26 @@ pub fn Manuscript.count_waltzes(self) -> Nat {
   count_solutions(@puzzle())
 }
 
+// Whether they have the same pages, rules, form and bookmarks.
+pub fn Manuscript.is_like(self, other: Manuscript) -> Bool {
+  self == Manuscript { ..other, edition: @edition }
+}
+
 pub fn Manuscript.bookmark_count(self) -> Int { @bookmarks.count(mark => mark is not none) }
 
 pub fn Manuscript.without_bookmarks(self) -> Manuscript {
   claim result.pages == @pages and result.rules == @rules and result.form == @form
+  claim result.edition == @edition
   claim every mark in result.bookmarks { mark is none }
 
-  Manuscript { pages: @pages, rules: @rules, form: @form }
+  Manuscript { pages: @pages, rules: @rules, form: @form, edition: @edition }
 }
 
 // The pages and the rules alone, with no bookmarks and no form.
 pub fn Manuscript.bare(self) -> Manuscript {
   claim result.pages == @pages and result.rules == @rules and result.is_bare()
 
-  Manuscript { pages: @pages, rules: @rules, form: Form {} }
+  Manuscript { pages: @pages, rules: @rules, form: Form {}, edition: @edition }
 }
 
 pub spec fn Manuscript.is_bare(self) -> Bool {
@@ -144,6 +152,7 @@ pub spec fn Manuscript.is_bare(self) -> Bool {
 // Holds a page at a position, or with none, frees the position.
 pub fn Manuscript.with_bookmark(self, at: Position, page: Int?) -> Manuscript {
   claim result.pages == @pages and result.rules == @rules and result.form == @form
+  claim result.edition == @edition
   claim result.bookmarks[at] == page
   claim every other in 0..16 { other == at or result.bookmarks[other] == @bookmarks[other] }
 
@@ -160,6 +169,7 @@ pub fn Manuscript.with_chord(self, at: Position, chord: Chord?) -> Manuscript {
 pub fn Manuscript.with_page(self, index: Int, page: Page) -> Manuscript {
   require 0 <= index <= @pages.size
   claim result.rules == @rules and result.bookmarks == @bookmarks and result.form == @form
+  claim result.edition == @edition
   claim result.pages.size == max(@pages.size, index + 1) and result.pages[index] == page
   claim every other in 0..@pages.size { other == index or result.pages[other] == @pages[other] }
 
@@ -171,7 +181,7 @@ pub fn Manuscript.with_page(self, index: Int, page: Page) -> Manuscript {
 pub fn Manuscript.without_page(self, torn: Int) -> Manuscript {
   require 0 <= torn < @pages.size
   claim result.pages == @pages[..torn] + @pages[torn + 1..]
-  claim result.rules == @rules and result.form == @form
+  claim result.rules == @rules and result.form == @form and result.edition == @edition
   claim if are_well_named(@pages) { are_well_named(result.pages) }
 
   // Every other bookmark still holds the same page, though its index may have changed.

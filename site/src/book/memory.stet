@@ -1,6 +1,6 @@
 // The waltzes that shuffles have replaced, and the way back to them.
 import ./book { Book }
-import ./manuscript { Page }
+import ./manuscript { Manuscript, Page }
 
 const most_remembered = 20
 
@@ -26,21 +26,26 @@ pub fn Memory.note_shuffle(edit self, before: Book, after: Book) {
 
 // If just one page has changed, it was rewritten or renamed, and is still the same page. No other
 // edit touches what's remembered, so a new page can't inherit the place of one that has gone.
-pub fn Memory.note_edit(edit self, before: [Page], after: [Page]) {
+pub fn Memory.note_edit(edit self, before: Manuscript, after: Manuscript) {
   spec earlier = old @waltzes
-  claim every index in 0..before.size {
-    if is_rewrite(before, after, index) {
+  claim every index in 0..before.pages.size {
+    if before.edition == after.edition and is_rewrite(before.pages, after.pages, index) {
       @waltzes == earlier.map(pages => {
-        pages.map(page => if page == before[index] { after[index] } else { page })
+        pages.map(page => if page == before.pages[index] { after.pages[index] } else { page })
       })
     }
   }
 
-  claim (any index in 0..before.size { is_rewrite(before, after, index) }) or @waltzes == earlier
+  claim (any index in 0..before.pages.size { is_rewrite(before.pages, after.pages, index) })
+    or @waltzes == earlier
 
-  index = rewritten_page(before, after) else return
+  // Opening another book never rewrites a page.
+  claim if before.edition != after.edition { @waltzes == earlier }
+
+  if before.edition != after.edition { return }
+  index = rewritten_page(before.pages, after.pages) else return
   @waltzes = @waltzes.map(pages => {
-    pages.map(page => if page == before[index] { after[index] } else { page })
+    pages.map(page => if page == before.pages[index] { after.pages[index] } else { page })
   })
 }
 

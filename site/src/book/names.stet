@@ -34,7 +34,7 @@ pub fn with_good_names(manuscript: Manuscript) -> Manuscript {
   spec given = manuscript.pages
   claim are_well_named(result.pages)
   claim result.rules == manuscript.rules and result.bookmarks == manuscript.bookmarks
-  claim result.form == manuscript.form
+  claim result.form == manuscript.form and result.edition == manuscript.edition
   claim result.pages.size == given.size and every index, page in result.pages {
     page == Page { ..given[index], name: page.name }
       and if may_keep_name(given, index) { page.name == given[index].name }

@@ -133,13 +133,16 @@ pub fn revise(revision: Manuscript) -> ignorable Bool {
 
 // Puts another book on the desk, but asks first if that would replace any of the composer's work.
 pub fn offer(other: Book, question: Str) {
-  is_spare = @manuscript == starter or @manuscript == Manuscript {}
+  is_spare = @manuscript.is_like(starter) or @manuscript.is_like(Manuscript {})
   detail = "This replaces your pages, rules, form and bookmarks. Undo brings them back, but "
     + "only until you leave, reload or edit the book in another tab."
   if is_spare
-      or @manuscript == other.manuscript
+      or @manuscript.is_like(other.manuscript)
       or await dialog.confirm(question, detail: detail, accept: "Replace my book") {
-    make_edit(other)
+    // If it has the very same pages, no page could be mistaken, and opening it may change nothing.
+    has_same_pages = other.manuscript.pages == @manuscript.pages
+    edition = if has_same_pages { @manuscript.edition } else { new_seed() }
+    make_edit(other.revised(Manuscript { ..other.manuscript, edition }, new_seed()))
   }
 }
 
@@ -192,7 +195,7 @@ fn follow_other_tab() {
 }
 
 fn lay_on_desk(take edited: Book) {
-  @memory.note_edit(@open_book.manuscript.pages, edited.manuscript.pages)
+  @memory.note_edit(@open_book.manuscript, edited.manuscript)
   @open_book = edited
 }
 

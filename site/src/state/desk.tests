@@ -4,7 +4,9 @@ import test_tabs { BrowserTab, css, open_tab, wait }
 import ../book/links { pack }
 import ../book/samples { plain, triangle }
 import ../sound/band { Band }
-import ../visits { Silence, choose_chord, choose_reprise, form_in, open_with, pages_in, place }
+import ../visits {
+  Silence, choose_chord, choose_reprise, form_in, link_from, open_with, pages_in, place, waltz_in,
+}
 
 with test_tabs, Band = Silence {}
 
@@ -219,6 +221,31 @@ test "a book that was saved before there were forms opens with none" {
   tab.store(:local, "manuscript", older, is_heard: false)
   tab.reload()
   expect pages_in(tab) == ["Dawn", "Noon", "Dusk"] and form_in(tab) == ["No reprise"]
+}
+
+test "a book that was saved before there were editions opens, and is rewritten as any other" {
+  tab = open_tab("/")
+  older = json.encode(triangle()).replace(`,"edition":0`, "")
+  expect not older.contains("edition")
+  tab.store(:local, "manuscript", older)
+  first = waltz_in(tab)
+  tab.click("Shuffle now")
+  tab.store(:local, "manuscript", older.replace("Noon", "Midday"))
+  tab.click("Previous waltz")
+  expect waltz_in(tab) == first.map(name => name.replace("Noon", "Midday"))
+}
+
+test "a book that came in and hasn't been edited is as spare as ever, and its link is no edit" {
+  tab = open_tab("/")
+  link = link_from(tab)
+  press_all(tab, ["Book", "Start a blank book", "Book", "Bring back the first book"])
+  for _ in 0..2 {
+    tab.visit(link)
+    wait(1s)
+  }
+
+  for _ in 0..3 { tab.click("Undo") }
+  expect tab.is_disabled("Undo")
 }
 
 test "the first book and a blank one come back with no form" {
