@@ -328,6 +328,34 @@ test "a page of another book that's just like a remembered one stands for it fro
   expect go_back(tab) == loved.map(name => name.replace("Noon", "Midday"))
 }
 
+// Tears out one page, and gives its name to another.
+fn usurp(tab: BrowserTab, torn: Str, twin: Str) {
+  for label in ["Rewrite {torn}", "Tear out", "Rewrite {twin}"] { tab.click(label) }
+  tab.type("Name", torn)
+  tab.click("Keep this page")
+}
+
+test "a waltz keeps Hush when its twin takes its name and that's undone, in this tab or another" {
+  tab = open_tab("/")
+  for label in ["Write a page", "Ending", "Keep this page"] { tab.click(label) }
+  replaced = shuffle_past(tab, "Hush")
+  editor = if each(true, false) { tab } else { open_tab("/") }
+  usurp(editor, "Hush", "Bramble")
+  for label in each(["Undo"], ["Undo", "Redo", "Undo"]) {
+    for _ in 0..2 { editor.click(label) }
+  }
+
+  expect go_back(tab) == replaced.last()
+}
+
+test "nor does a book of two twins lose its other waltz that way" {
+  tab = open_with(all_alike(["X", "Y"]))
+  opened = shuffle(tab, 1)[0]
+  usurp(tab, "X", "Y")
+  for _ in 0..2 { tab.click("Undo") }
+  expect tab.is_enabled("Previous waltz") and go_back(tab) == opened
+}
+
 test "a waltz that Undo has already brought back is passed over" {
   tab = open_tab("/")
   earlier = shuffle(tab, 1)
