@@ -129,3 +129,16 @@ spec fn back_from(memory: Memory, before: Book, after: Book) -> Book {
   noted.go_back(edit open_book)
   open_book
 }
+
+// Undo retraces an edit, which leaves every remembered waltz as it was before it. So Redo finds
+// them as the edit did.
+pub proof fn edits_can_be_taken_back(memory: Memory, before: Book, after: Book) {
+  claim there_and_back(memory, before.manuscript, after.manuscript).waltzes == memory.waltzes
+}
+
+spec fn there_and_back(memory: Memory, before: Manuscript, after: Manuscript) -> Memory {
+  var noted = memory
+  noted.note_edit(before, after)
+  noted.note_edit(after, before)
+  noted
+}

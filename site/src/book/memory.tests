@@ -1,5 +1,7 @@
 import ./book { Nervousness }
-import ./samples { triangle }
+import ./samples { all_alike, triangle }
+import ../music/bars { written }
+import ../music/joins { Rules }
 import ./starter { starter }
 
 fn shuffle(edit memory: Memory, edit book: Book, nervousness: Nervousness, seed: Int) {
@@ -53,4 +55,120 @@ test "a waltz that's been ruled out is passed over, and there's no way forward t
   book = book.revised(triangle().with_bookmark(1, 2), 1)
   expect memory.go_back(edit book) and book.pages_in_order() == seesaw
   expect not memory.can_go_back(book.revised(triangle(), 1))
+}
+
+type Which = Int where 0 <= it < 4
+
+type Act =
+  | shuffle
+  | back
+  | write
+  | tear_out(Which)
+  | rename(Which, to: Which)
+  | retune(Which)
+  | open_book
+  | undo
+  | redo
+
+// A book, with a number for each page that no other page has ever had.
+data Numbered { book: Book, numbers: List<Int> }
+
+// The names that are drawn are few, so that a page often becomes the twin of one that has gone.
+const few_names: List<Text> = ["A", "B", "C", "D"]
+
+fn numbered_book(names: [Text], edition: Int) -> Numbered {
+  manuscript = Manuscript { ..all_alike(names), rules: Rules { may_repeat: true }, edition }
+  numbers = List.filled_by(names.size, at => 4 * edition + at)
+  Numbered { book: Book.fresh(manuscript, edition), numbers }
+}
+
+// It's none if the act isn't an edit that this book allows.
+fn edited_by(act: Act, now: Numbered, turn: Int) -> Numbered? {
+  manuscript = now.book.manuscript
+  pages = manuscript.pages
+  var numbers = now.numbers
+  revision = match act {
+    :open_book => return numbered_book(["P{turn}", "Q{turn}"], turn)
+    :write => {
+      if pages.size == 4 { return none }
+      numbers.push(4 * turn)
+      manuscript.with_page(pages.size, all_alike(["N{turn}"]).pages[0])
+    }
+    :tear_out(at) if at < pages.size => {
+      _ = numbers.remove(at)
+      manuscript.without_page(at)
+    }
+    :rename(at, to) if at < pages.size and pages.all(page => page.name != few_names[to]) =>
+      manuscript.with_page(at, Page { ..pages[at], name: few_names[to] })
+    :retune(at) if at < pages.size => {
+      (plain, other) = (written(:a_minor, "A....."), written(:a_minor, "B....."))
+      manuscript.with_page(at, Page {
+        ..pages[at],
+        bar: if pages[at].bar == plain { other } else { plain },
+      })
+    }
+    else => return none
+  }
+
+  Numbered { book: now.book.revised(revision, turn), numbers }
+}
+
+// Any pages make a waltz here, so one can come back just when the book still has them all.
+fn model_go_back(edit waltzes: List<List<Int>>, now: Numbered, shown: [Page]) -> List<Page>? {
+  for index, numbers in reverse copy waltzes {
+    pages = numbers
+      .filter_map(number => now.numbers.find(number))
+      .map(at => now.book.manuscript.pages[at])
+    if pages.size == 16 and pages != shown {
+      waltzes.truncate(index)
+      return pages
+    }
+  }
+
+  none
+}
+
+test "only waltzes that were really had come back, as they're now written" (acts: List<Act>) {
+  var now = numbered_book(few_names[..3], 0), memory = Memory(), waltzes = List<List<Int>>()
+  var undos = List<Numbered>(), redos = List<Numbered>()
+  for index, act in [Act.shuffle] + acts {
+    before = copy now
+    match act {
+      :shuffle => {
+        shuffle(edit memory, edit now.book, 16, index)
+        if now != before {
+          waltzes.push(before.book.positions().filter_map(at => before.numbers.get(try at)))
+        }
+
+        if waltzes.size > 20 { _ = waltzes.remove(0) }
+      }
+      :back => {
+        _ = model_go_back(edit waltzes, now, now.book.pages_in_order())
+        memory.go_back(edit now.book)
+      }
+      :undo => {
+        now = undos.pop() else continue
+        redos.push(before)
+      }
+      :redo => {
+        now = redos.pop() else continue
+        undos.push(before)
+      }
+      else => {
+        now = edited_by(act, now, index) else continue
+        undos.push(before)
+        redos.clear()
+      }
+    }
+
+    memory.note_edit(before.book.manuscript, now.book.manuscript)
+
+    // Go all the way back, in copies.
+    var recalled = copy memory, book = copy now.book, left = copy waltzes
+    while model_go_back(edit left, now, book.pages_in_order()) is some(pages) {
+      expect recalled.go_back(edit book) and book.pages_in_order() == pages
+    }
+
+    expect not recalled.can_go_back(book)
+  }
 }
