@@ -73,6 +73,11 @@ It's written in Stet, whose pages are experimental. It has only been tried in Ch
   shown. It stays among the twenty, and can come back once it fits, unless you've gone back past it.
 - A page that's renamed or rewritten, in any tab, is still the same page, and comes back as it's now
   written.
+- A page that's rewritten to be just like a torn one is still itself, and doesn't stand for that
+  one. A page that's added is taken for a torn one if it's just like it. Two pages of a waltz never
+  come back as one.
+- Once edits are undone, every remembered waltz is as it was before them, and Redo treats it as the
+  edits did.
 - Opening another book, in any tab, never rewrites a page. Only a page that's just like the
   remembered one, in name, notes, chord and tags, may stand for it there. The saved book has a
   number that tells the tabs which book it is. A tab that's still running an older version of this

@@ -1,12 +1,13 @@
 // The waltzes that shuffles have replaced, and the way back to them.
 import ./book { Book }
+import ./likenesses { Likeness }
 import ./manuscript { Manuscript, Page }
 
 const most_remembered = 20
 
-// The oldest comes first. Each is kept as its pages, since an edit may renumber those or tear one
-// out, and Undo may put it back.
-pub type Memory { pub readonly waltzes: List<List<Page>> }
+// The oldest comes first. Each is kept as its pages' likenesses, since an edit may renumber those
+// or tear one out, and Undo may put it back.
+pub type Memory { pub readonly waltzes: List<List<Likeness>> }
   claim @waltzes.size <= 20
 
 pub fn Memory.new() -> Memory { Memory { waltzes: [] } }
@@ -16,64 +17,29 @@ pub fn Memory.note_shuffle(edit self, before: Book, after: Book) {
   claim if before.waltz == after.waltz {
     @waltzes == earlier
   } else {
-    @waltzes == earlier[max(0, earlier.size - 19)..] + [before.pages_in_order()]
+    @waltzes == earlier[max(0, earlier.size - 19)..] + [likenesses_in(before)]
   }
 
   if before.waltz == after.waltz { return }
   if @waltzes.size == most_remembered { _ = @waltzes.remove(0) }
-  @waltzes.push(before.pages_in_order())
+  @waltzes.push(likenesses_in(before))
 }
 
-// If just one page has changed, it was rewritten or renamed, and is still the same page. No other
-// edit touches what's remembered, so a new page can't inherit the place of one that has gone.
+fn likenesses_in(open_book: Book) -> List<Likeness> {
+  open_book.pages_in_order().map(page => Likeness { page })
+}
+
+fn pages_of(waltz: [Likeness]) -> List<Page> { waltz.map(bar => bar.page) }
+
 pub fn Memory.note_edit(edit self, before: Manuscript, after: Manuscript) {
   spec earlier = old @waltzes
-  claim every index in 0..before.pages.size {
-    if before.edition == after.edition and is_rewrite(before.pages, after.pages, index) {
-      @waltzes == earlier.map(pages => {
-        pages.map(page => if page == before.pages[index] { after.pages[index] } else { page })
-      })
-    }
-  }
+  claim @waltzes == earlier.map(waltz => waltz.map(bar => bar.after_edit(before, after)))
 
-  claim (any index in 0..before.pages.size { is_rewrite(before.pages, after.pages, index) })
-    or @waltzes == earlier
-
-  // Opening another book never rewrites a page.
-  claim if before.edition != after.edition { @waltzes == earlier }
-
-  if before.edition != after.edition { return }
-  index = rewritten_page(before.pages, after.pages) else return
-  @waltzes = @waltzes.map(pages => {
-    pages.map(page => if page == before.pages[index] { after.pages[index] } else { page })
-  })
-}
-
-spec fn is_rewrite(before: [Page], after: [Page], index: Int) -> Bool {
-  before.size == after.size
-    and every at in 0..before.size { (before[at] != after[at]) == (at == index) }
-}
-
-fn rewritten_page(before: [Page], after: [Page]) -> Int? {
-  claim if result is some(index) { 0 <= index < before.size }
-  claim every index in 0..before.size { (result == index) == is_rewrite(before, after, index) }
-
-  if before.size != after.size { return none }
-  var found: Int? = none
-  for index, page in before {
-    invariant if found is some(at) { 0 <= at < index }
-    invariant every at in 0..index { (before[at] != after[at]) == (found == at) }
-
-    if page == after[index] { continue }
-    if found is not none { return none }
-    found = index
-  }
-
-  found
+  @waltzes = @waltzes.map(waltz => waltz.map(bar => bar.after_edit(before, after)))
 }
 
 pub fn Memory.can_go_back(self, open_book: Book) -> Bool {
-  claim result == any pages in @waltzes { can_return(open_book, pages) }
+  claim result == any waltz in @waltzes { can_return(open_book, waltz) }
 
   @latest_for(open_book) is not none
 }
@@ -82,14 +48,15 @@ pub fn Memory.can_go_back(self, open_book: Book) -> Bool {
 pub fn Memory.go_back(edit self, edit open_book: Book) -> ignorable Bool {
   spec earlier = old @waltzes
   claim identical(open_book.manuscript, old open_book.manuscript)
-  claim result == any pages in earlier { can_return(old open_book, pages) }
+  claim result == any waltz in earlier { can_return(old open_book, waltz) }
   claim if not result { @waltzes == earlier and identical(open_book, old open_book) }
 
   // That waltz is forgotten, with any later ones, and none of those could have come back.
   claim if result {
     @waltzes.size < earlier.size
       and @waltzes == earlier[..@waltzes.size]
-      and open_book.pages_in_order() == earlier[@waltzes.size]
+      and open_book.pages_in_order() == pages_of(earlier[@waltzes.size])
+      and is_itself_in(open_book.manuscript.edition, earlier[@waltzes.size])
       and open_book.pages_in_order() != (old open_book).pages_in_order()
       and every later in @waltzes.size + 1..earlier.size {
         not can_return(old open_book, earlier[later])
@@ -103,15 +70,26 @@ pub fn Memory.go_back(edit self, edit open_book: Book) -> ignorable Bool {
 }
 
 // An edit may have ruled a waltz out, or have brought it back already.
-spec fn can_return(open_book: Book, pages: [Page]) -> Bool {
-  open_book.manuscript.has_waltz(pages) and pages != open_book.pages_in_order()
+spec fn can_return(open_book: Book, waltz: [Likeness]) -> Bool {
+  open_book.manuscript.has_waltz(pages_of(waltz))
+    and pages_of(waltz) != open_book.pages_in_order()
+    and is_itself_in(open_book.manuscript.edition, waltz)
+}
+
+// No twin may stand for one of a waltz's pages, and no page of another book for two of them.
+fn is_itself_in(edition: Int, waltz: [Likeness]) -> Bool {
+  waltz.all(bar => {
+    not bar.has_twin_in(edition) and waltz.all(other => other.page != bar.page or other == bar)
+  })
 }
 
 // The index of the latest waltz that can come back, and the book as it would then be.
 fn Memory.latest_for(self, open_book: Book) -> (Int, Book)? {
   shown = open_book.pages_in_order()
-  for index, pages in reverse @waltzes {
-    if pages != shown and open_book.turned_to(pages) is some(turned) { return (index, turned) }
+  for index, waltz in reverse @waltzes {
+    pages = pages_of(waltz)
+    if pages == shown or not is_itself_in(open_book.manuscript.edition, waltz) { continue }
+    if open_book.turned_to(pages) is some(turned) { return (index, turned) }
   }
 
   none

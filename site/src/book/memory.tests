@@ -48,7 +48,10 @@ test "a waltz that's been ruled out is passed over, and there's no way forward t
   (dawn, noon, dusk) = (triangle().pages[0], triangle().pages[1], triangle().pages[2])
   seesaw = List.filled_by(16, at => if at % 2 == 0 { dawn } else { dusk })
   with_noon = [dawn, noon] + seesaw[2..]
-  var memory = Memory { waltzes: [seesaw, with_noon] }
+  var memory = Memory {
+    waltzes: [seesaw, with_noon].map(pages => pages.map(page => Likeness { page })),
+  }
+
   var book = Book.fresh(triangle().with_bookmark(1, 2).with_bookmark(4, 1), 1)
   expect not memory.go_back(edit book)
 
@@ -171,4 +174,26 @@ test "only waltzes that were really had come back, as they're now written" (acts
 
     expect not recalled.can_go_back(book)
   }
+}
+
+test "a twin doesn't stand for a torn page, but another book's page may, for one of the two" {
+  three = all_alike(["X", "Y", "Z"])
+  (x, y, z) = (three.pages[0], three.pages[1], three.pages[2])
+  without_y = List.filled_by(16, at => if at % 2 == 0 { x } else { z })
+  with_both = [y] + without_y[1..]
+  var memory = Memory {
+    waltzes: [without_y, with_both].map(pages => pages.map(page => Likeness { page })),
+  }
+
+  (torn, usurped) = (three.without_page(0), all_alike(["X", "Z"]))
+  memory.note_edit(three, torn)
+  memory.note_edit(torn, usurped)
+  shown = without_y.reversed()
+  expect not memory.can_go_back(Book.fresh(usurped, 1).turned_to(shown) else panic("no waltz"))
+
+  other = Manuscript { ..three, edition: 1 }
+  memory.note_edit(usurped, other)
+  var book = Book.fresh(other, 1)
+  expect memory.go_back(edit book) and book.pages_in_order() == without_y
+  expect memory.waltzes.is_empty()
 }
