@@ -1,4 +1,5 @@
 // Going back to the previous waltz.
+import json
 import test_tabs { BrowserTab, css, open_blank_tab, open_tab, wait }
 import ../book/book { Book }
 import ../book/links { pack }
@@ -241,6 +242,16 @@ test "a waltz comes back after edits that it still fits, in this tab or another"
   choose_chord(editor, 3, "Am")
   expect go_back(tab) == loved.map(name => name.replace("Noon", "Midday"))
   expect tab.texts(css("#waltz [aria-pressed=true] .name")) == ["Dawn"]
+}
+
+fn renamed(text: Str) -> Text { text.replace("Dawn", "Morning").replace("Dusk", "Evening") }
+
+// A tab that's frozen, or that Back returns to, finds all that was saved meanwhile at once.
+test "a waltz follows two pages that another tab renamed while this one slept" {
+  tab = open_with(triangle())
+  first = shuffle(tab, 1)[0]
+  tab.store(:local, "manuscript", renamed(json.encode(triangle())))
+  expect go_back(tab) == first.map(name => renamed(name))
 }
 
 test "a new page doesn't stand in for a torn one, even with its name and its index" {
