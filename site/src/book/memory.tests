@@ -1,5 +1,5 @@
 import ./book { Nervousness }
-import ./samples { all_alike, triangle }
+import ./samples { all_alike, plain, triangle }
 import ../music/bars { written }
 import ../music/joins { Rules }
 import ./starter { starter }
@@ -104,10 +104,10 @@ fn edited_by(act: Act, now: Numbered, turn: Int) -> Numbered? {
     :rename(at, to) if at < pages.size and pages.all(page => page.name != few_names[to]) =>
       manuscript.with_page(at, Page { ..pages[at], name: few_names[to] })
     :retune(at) if at < pages.size => {
-      (plain, other) = (written(:a_minor, "A....."), written(:a_minor, "B....."))
+      (low, high) = (written(:a_minor, "A....."), written(:a_minor, "B....."))
       manuscript.with_page(at, Page {
         ..pages[at],
-        bar: if pages[at].bar == plain { other } else { plain },
+        bar: if pages[at].bar == low { high } else { low },
       })
     }
     else => return none
@@ -196,4 +196,33 @@ test "a twin doesn't stand for a torn page, but another book's page may, for one
   var book = Book.fresh(other, 1)
   expect memory.go_back(edit book) and book.pages_in_order() == without_y
   expect memory.waltzes.is_empty()
+}
+
+type Rewrite = name | notes | chord | tag
+
+fn rewrite(manuscript: Manuscript, index: Int, part: Rewrite) -> Manuscript {
+  page = manuscript.pages[index]
+  rewritten = match part {
+    :name => Page { ..page, name: "New {page.name}" }
+    :notes => Page { ..page, bar: written(:a_minor, "B.....") }
+    :chord => Page { ..page, bar: written(:d_minor, "A.....") }
+    :tag => Page { ..page, is_ending: false }
+  }
+
+  manuscript.with_page(index, rewritten)
+}
+
+test "edits of different pages do the same to a waltz, whether they're heard together or in turn" {
+  first = all_alike(["W", "X", "Y", "Z"])
+  second = rewrite(first, 0, each(Rewrite.all))
+  third = rewrite(second, 2, each(Rewrite.all))
+  last = each(third, third.without_page(3), third.with_page(4, plain("New", "A.....")))
+  var in_turn = Memory { waltzes: [first.pages.map(page => Likeness { page })] }
+  var together = copy in_turn
+  for (before, after) in [(first, second), (second, third), (third, last)] {
+    in_turn.note_edit(before, after)
+  }
+
+  together.note_edit(first, last)
+  expect together == in_turn
 }
