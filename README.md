@@ -73,6 +73,9 @@ It's written in Stet, whose pages are experimental. It has only been tried in Ch
   shown. It stays among the twenty, and can come back once it fits, unless you've gone back past it.
 - A page that's renamed or rewritten, in any tab, is still the same page, and comes back as it's now
   written.
+- A tab that has slept finds all of another's edits at once, and can't always tell what they were.
+  It knows a page by its name, or else by its place, if that's the only page to have changed or it
+  has the same bar. It takes any other as torn out, and passes over the waltzes that have it.
 - A page that's rewritten to be just like a torn one is still itself, and doesn't stand for that
   one. A page that's added is taken for a torn one if it's just like it. Two pages of a waltz never
   come back as one.

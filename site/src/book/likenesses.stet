@@ -12,6 +12,8 @@ pub fn Likeness.has_twin_in(self, edition: Int) -> Bool { @twins.last() == editi
 // The likeness once the book has changed. The reverse change gives it back, so Undo and Redo need
 // no care of their own, in this tab or another.
 pub fn Likeness.after_edit(self, before: Manuscript, after: Manuscript) -> Likeness {
+  proved require are_well_named(before.pages) and are_well_named(after.pages)
+
   // Opening another book never rewrites a page.
   claim if before.edition != after.edition { result == self }
 
@@ -45,18 +47,21 @@ pub fn Likeness.after_edit(self, before: Manuscript, after: Manuscript) -> Liken
 
 spec fn is_one_rewrite(before: Manuscript, after: Manuscript, index: Int) -> Bool {
   before.edition == after.edition
-    and are_well_named(before.pages)
-    and are_well_named(after.pages)
     and before.pages.size == after.pages.size
     and every at in 0..before.pages.size { (before.pages[at] != after.pages[at]) == (at == index) }
 }
 
-// What a page has become, if it was renamed or rewritten. A new page doesn't inherit the place of
-// one that was torn out.
+// What a page has become, if it was renamed or rewritten. A tab that has slept finds several edits
+// at once, so a page is known by its name, or else by its place if little else has changed there.
 fn rewritten_as(before: [Page], after: [Page], page: Page) -> Page? {
   index = try before.find(page)
-  if after.has(page) or not differ_only_at(before, after, index) { return none }
-  after[index]
+  if after.first_where(other => other.name == page.name) is some(namesake) {
+    return if namesake == page { none } else { namesake }
+  }
+
+  heir = try after.get(index)
+  if before.any(other => other.name == heir.name) { return none }
+  if heir.bar == page.bar or differ_only_at(before, after, index) { heir } else { none }
 }
 
 fn differ_only_at(before: [Page], after: [Page], index: Int) -> Bool {

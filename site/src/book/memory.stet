@@ -2,6 +2,7 @@
 import ./book { Book }
 import ./likenesses { Likeness }
 import ./manuscript { Manuscript, Page }
+import ./names { are_well_named }
 
 const most_remembered = 20
 
@@ -32,9 +33,12 @@ fn likenesses_in(open_book: Book) -> List<Likeness> {
 fn pages_of(waltz: [Likeness]) -> List<Page> { waltz.map(bar => bar.page) }
 
 pub fn Memory.note_edit(edit self, before: Manuscript, after: Manuscript) {
+  proved require are_well_named(before.pages) and are_well_named(after.pages)
   spec earlier = old @waltzes
   claim @waltzes == earlier.map(waltz => waltz.map(bar => bar.after_edit(before, after)))
 
+  // Most edits touch no page, and there's no time to spare during a performance.
+  if before.pages == after.pages { return }
   @waltzes = @waltzes.map(waltz => waltz.map(bar => bar.after_edit(before, after)))
 }
 
@@ -111,12 +115,12 @@ spec fn back_from(memory: Memory, before: Book, after: Book) -> Book {
 // Undo retraces an edit, which leaves every remembered waltz as it was before it. So Redo finds
 // them as the edit did.
 pub proof fn edits_can_be_taken_back(memory: Memory, before: Book, after: Book) {
-  claim there_and_back(memory, before.manuscript, after.manuscript).waltzes == memory.waltzes
+  claim there_and_back(memory, before, after).waltzes == memory.waltzes
 }
 
-spec fn there_and_back(memory: Memory, before: Manuscript, after: Manuscript) -> Memory {
+spec fn there_and_back(memory: Memory, before: Book, after: Book) -> Memory {
   var noted = memory
-  noted.note_edit(before, after)
-  noted.note_edit(after, before)
+  noted.note_edit(before.manuscript, after.manuscript)
+  noted.note_edit(after.manuscript, before.manuscript)
   noted
 }
