@@ -30,7 +30,8 @@ pub fn Likeness.after_edit(self, before: Manuscript, after: Manuscript) -> Liken
       if @page == before.pages[index] and not @has_twin_in(before.edition) {
         result == Likeness { ..self, page: after.pages[index] }
       } else {
-        result.page == @page and if @page == after.pages[index] { result.has_twin_in(after.edition) }
+        result.page == @page
+          and if @page == after.pages[index] { result.has_twin_in(after.edition) }
       }
     }
   }
@@ -70,4 +71,19 @@ fn differ_only_at(before: [Page], after: [Page], index: Int) -> Bool {
   before.size == after.size
     and before[..index] == after[..index]
     and before[index + 1..] == after[index + 1..]
+}
+
+pub proof fn likeness_comes_back(likeness: Likeness, before: Manuscript, after: Manuscript) {
+  require are_well_named(before.pages) and are_well_named(after.pages)
+  claim likeness.after_edit(before, after).after_edit(after, before) == likeness
+
+  rewrites_reverse(before.pages, after.pages, likeness.page)
+  rewrites_reverse(after.pages, before.pages, likeness.page)
+}
+
+proof fn rewrites_reverse(before: [Page], after: [Page], page: Page) {
+  require are_well_named(before) and are_well_named(after)
+  claim if rewritten_as(before, after, page) is some(heir) {
+    rewritten_as(after, before, heir) == page and not after.has(page) and not before.has(heir)
+  }
 }

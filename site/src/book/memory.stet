@@ -1,6 +1,6 @@
 // The waltzes that shuffles have replaced, and the way back to them.
 import ./book { Book }
-import ./likenesses { Likeness }
+import ./likenesses { Likeness, likeness_comes_back }
 import ./manuscript { Manuscript, Page }
 import ./names { are_well_named }
 
@@ -115,10 +115,26 @@ spec fn back_from(memory: Memory, before: Book, after: Book) -> Book {
 // Undo retraces an edit, which leaves every remembered waltz as it was before it. So Redo finds
 // them as the edit did.
 pub proof fn edits_can_be_taken_back(memory: Memory, before: Book, after: Book) {
-  claim there_and_back(memory, before, after).waltzes == memory.waltzes
+  spec from = before.manuscript
+  spec to = after.manuscript
+
+  // This only supposes that there's room to note one more twin.
+  require every waltz in memory.waltzes {
+    every bar in waltz {
+      bar.after_edit(from, to) returns _ and bar.after_edit(from, to).after_edit(to, from) returns _
+    }
+  }
+
+  claim if there_and_back(memory, before, after) returns noted { noted == memory }
+
+  prove every waltz in memory.waltzes {
+    every bar in waltz { bar.after_edit(from, to).after_edit(to, from) == bar }
+  } by {
+    likeness_comes_back(bar, from, to)
+  }
 }
 
-spec fn there_and_back(memory: Memory, before: Book, after: Book) -> Memory {
+fn there_and_back(memory: Memory, before: Book, after: Book) -> Memory {
   var noted = memory
   noted.note_edit(before.manuscript, after.manuscript)
   noted.note_edit(after.manuscript, before.manuscript)
