@@ -76,14 +76,4 @@ fn differ_only_at(before: [Page], after: [Page], index: Int) -> Bool {
 pub proof fn likeness_comes_back(likeness: Likeness, before: Manuscript, after: Manuscript) {
   require are_well_named(before.pages) and are_well_named(after.pages)
   claim likeness.after_edit(before, after).after_edit(after, before) == likeness
-
-  rewrites_reverse(before.pages, after.pages, likeness.page)
-  rewrites_reverse(after.pages, before.pages, likeness.page)
-}
-
-proof fn rewrites_reverse(before: [Page], after: [Page], page: Page) {
-  require are_well_named(before) and are_well_named(after)
-  claim if rewritten_as(before, after, page) is some(heir) {
-    rewritten_as(after, before, heir) == page and not after.has(page) and not before.has(heir)
-  }
 }

@@ -130,6 +130,7 @@ pub proof fn edits_can_be_taken_back(memory: Memory, before: Book, after: Book) 
   prove every waltz in memory.waltzes {
     every bar in waltz { bar.after_edit(from, to).after_edit(to, from) == bar }
   } by {
+    // Each page comes back by itself, whatever else is in its waltz.
     likeness_comes_back(bar, from, to)
   }
 }
