@@ -79,6 +79,12 @@ def times_for(harmony, leap, reprise):
             tab.click("Shuffle now")
         for label in ["Previous waltz", "Shuffle now", "Classic"]:
             times[f"{label}, with a full memory"] = seconds_of(tab, lambda: tab.click(label))
+
+        # The editor stops a performance, but Undo can rewrite a remembered page during one.
+        for label in ["Rewrite P63", "Opening", "Keep this page", "Perform"]:
+            tab.click(label)
+            tab.wait(0.1)
+        times["Undo of a rewrite, with a full memory"] = seconds_of(tab, lambda: tab.click("Undo"))
         return times
 
 
