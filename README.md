@@ -12,12 +12,6 @@ It's written in Stet, whose pages are experimental. It has only been tried in Ch
     stet test --scripts  # also records the synthesizer and times edits, with Python 3.10
     stet release         # writes the site to site/dist
 
-## A question for the owner
-
-- **What should Previous waltz do with a waltz that an edit has since ruled out?** It can't come
-  back as it was without breaking a rule or changing the book, and a mended one would be a waltz
-  that you never heard. So it's passed over, without a notice, until you take that edit back.
-
 ## Using it
 
 - **Perform** plays until you stop it. The **nervousness dial** sets how many pages change between
@@ -68,14 +62,17 @@ It's written in Stet, whose pages are experimental. It has only been tried in Ch
 - Straight after a shuffle that changed something, it gives the very same sixteen pages as before.
 - Going back isn't an edit. It changes no page, rule, form, bookmark or count, and no step of Undo
   or Redo. Those still bring back the waltz that went with their step.
+- It only gives a waltz that this tab really had, with those pages as they're now written.
 - A remembered waltz comes back whole or not at all. It's passed over if it has a page that the book
   no longer has, if it doesn't fit today's tags, rules, form and bookmarks, or if it's already
-  shown. It stays among the twenty, and can come back once it fits, unless you've gone back past it.
+  shown. There's no notice of that. It stays among the twenty, and can come back once it fits,
+  unless you've gone back past it.
 - A page that's renamed or rewritten, in any tab, is still the same page, and comes back as it's now
   written.
 - A tab that has slept finds all of another's edits at once, and can't always tell what they were.
   It knows a page by its name, or else by its place, if that's the only page to have changed or it
-  has the same bar. It takes any other as torn out, and passes over the waltzes that have it.
+  has the same bar. So it may take a new page for a rewrite of one that was torn out meanwhile. It
+  takes any other page as torn out, and passes over the waltzes that have it.
 - A page that's rewritten to be just like a torn one is still itself, and doesn't stand for that
   one. A page that's added is taken for a torn one if it's just like it. Two pages of a waltz never
   come back as one.
@@ -175,11 +172,15 @@ the page shows the answer.
 - **Going back straight after a shuffle that changed something gives the very same book** as
   before it. Only such shuffles are remembered, and only the oldest of twenty gives way.
 - **Going back changes no page, rule, form or bookmark.** It gives the latest remembered waltz that
-  still fits the book and isn't the one shown, and is refused just when there's none. That waltz and
-  any later ones are forgotten, and the earlier ones stay.
-- **When just one page of the book changes, the remembered waltzes take the new page in its place.**
-  No other edit alters them. It isn't proved that they stay the waltzes that you heard, and
-  REVIEWS.md has two cases where they don't.
+  still fits the book, has no twin standing in and isn't the one shown, and is refused just when
+  there's none. That waltz and any later ones are forgotten, and the earlier ones stay. The check
+  for a twin, or for two pages that have become one, is only tested.
+- **When an edit rewrites one page, the remembered waltzes take the new page in its place,** and
+  their other pages stay as they were. A torn page never takes the writing of its twin. Adding or
+  tearing out pages alters no remembered waltz, and nor does a change to a book with another number.
+  That opening a book gives it another number is only tested.
+- **Any change of the book, followed by its reverse, leaves every remembered waltz as it was.** That
+  Undo and Redo make just the reverse change is only tested.
 
 ### Advice
 
@@ -213,6 +214,10 @@ up is checked to be good and free on every call, and the proof about names rests
 - That the player keeps time, and goes on to the next waltz.
 - That every shuffle and edit reaches the book's memory, and that going back breaks off a
   performance, clears the report, is saved, and leaves Undo, Redo and other tabs alone.
+- That a waltz which comes back is one that the tab really had. Drawn edits, Undo and Redo are
+  compared with a model that numbers each page for life. Knowing pages again after several edits at
+  once is only tried on chosen cases.
+- That Undo gives the waltz from just before each edit, and that a reload keeps each tab's own.
 - That the count never overflows, which is tried on 64 pages that all join.
 - That shuffles vary the reprise, and that a book without a form shuffles as it did before.
 - That edits don't make a performance stumble. test/keep_time.py times the built page's scripts with

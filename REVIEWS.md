@@ -1,5 +1,8 @@
 # Reviews
 
+The five bugs below have since been fixed, and a reload now keeps a newcomer's first waltz. The owner
+chose to leave the other things that are put to them as they are.
+
 ## 2027-01-08, of commit 9400399
 
 Three bugs, all about Previous waltz. None loses a page or breaks a join, a bookmark or the count.
