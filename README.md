@@ -50,7 +50,8 @@ It's written in Stet, whose pages are experimental. It has only been tried in Ch
   none, else the form if it allows none without bookmarks, and else the bookmarks.
 - The form never makes a wallflower, and Conjure takes no notice of it. Any other page that no waltz
   of this form can use, bookmarks aside, is marked "Not in this form", unless the form allows none.
-- With 64 pages and any form, an edit or a shuffle mustn't make a performance stumble.
+- With 64 pages and any form, an edit or a shuffle mustn't make a performance stumble. Even so, one
+  has been seen to, rarely, while the leap was being dragged, and a slow device may do so more often.
 
 ## Going back
 
@@ -84,6 +85,8 @@ It's written in Stet, whose pages are experimental. It has only been tried in Ch
   page doesn't keep that number, so its new book may be taken as a rewrite, or the reverse.
 - A performance breaks off, pauses, plays the waltz that came back from its first bar, and shuffles
   on from there. A book at rest stays silent.
+- In the bar of rest after a waltz, the book hasn't yet shuffled, so B goes to the waltz before that
+  one.
 - The last shuffle's report and marks go. A reload, a link and a MIDI file have the waltz that came
   back.
 
@@ -103,6 +106,8 @@ It's written in Stet, whose pages are experimental. It has only been tried in Ch
 - Undo takes back one edit, and gives the waltz that you had just before it. Moves of the leap's
   slider are one step while nothing else changes the book or its waltz between them. A shuffle that
   changes something ends the run, even in a performance, and so does going back. Neither is a step.
+- Undo holds 200 steps, and a book that was replaced is only in the Undo of the tab that replaced it.
+- Each repeat of a held S is a shuffle. While a chord's menu has the focus, letters go to that menu.
 - A performance cuts off whatever is still sounding as it starts, such as a bar that you tried in
   the editor, and its opening comes as promptly as it does from silence.
 - If the sound stalls, its bars wait their turn, and it's behind the page until the pauses between
