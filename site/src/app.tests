@@ -1,10 +1,12 @@
 import json
 import test_tabs { BrowserTab, css, open_blank_tab, open_tab, wait }
 import ./book/book { Book }
-import ./book/links { pack }
 import ./book/manuscript { Manuscript }
 import ./book/samples { all_alike, mended_names, misnamed, plain, triangle }
-import ./visits { Silence, count_in, differences, open_with, pages_in, waltz_in }
+import ./visits {
+  Silence, count_in, differences, open_with, pages_in, press_all, replace_by_link, tear_out,
+  waltz_in,
+}
 
 with test_tabs, Band = Silence {}
 
@@ -63,7 +65,7 @@ test "the waltz and the dial outlast a reload" {
 test "each of two tabs reloads at its own waltz, and a new tab opens at the one saved last" {
   (first, second) = (open_tab("/"), open_tab("/"))
   mine = waltz_in(first)
-  for label in ["Shuffle now", "Previous waltz"] { first.click(label) }
+  press_all(first, ["Shuffle now", "Previous waltz"])
   if each(true, false) {
     second.click("Shuffle now")
   } else {
@@ -96,15 +98,10 @@ type Turn = nothing | shuffle | go_back | tear_out | undo | link
 fn take_turn(tab: BrowserTab, turn: Turn) {
   if turn is :shuffle | :go_back { tab.click("Shuffle now") }
   if turn is :go_back { tab.click("Previous waltz") }
-  if turn is :tear_out | :undo {
-    for label in ["Rewrite {waltz_in(tab)[0]}", "Tear out"] { tab.click(label) }
-  }
-
+  if turn is :tear_out | :undo { tear_out(tab, waltz_in(tab)[0]) }
   if turn is :undo { tab.click("Undo") }
   if turn is :link {
-    tab.visit("/#book={pack(Book.fresh(all_alike(pages_in(tab).reversed()), 1))}")
-    wait(1s)
-    tab.click("Replace my book")
+    replace_by_link(tab, Book.fresh(all_alike(pages_in(tab).reversed()), 1))
   }
 }
 

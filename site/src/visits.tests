@@ -1,6 +1,8 @@
 // What the page tests share.
 import json
-import test_tabs { BrowserTab, css, open_blank_tab, role }
+import test_tabs { BrowserTab, css, open_blank_tab, open_tab, role, wait }
+import ./book/book { Book }
+import ./book/links { pack }
 import ./book/manuscript { Manuscript, all_positions }
 import ./music/bars { Bar }
 import ./sound/band { Band, Manner }
@@ -23,6 +25,22 @@ pub fn differences(before: [Text], after: [Text]) -> List<Text> {
 
 // The button that bookmarks a bar, counting from 1.
 pub fn place(bar: Int) -> Text { css("#waltz li:nth-child({bar}) .place") }
+
+pub fn press_all(tab: BrowserTab, labels: [Text]) {
+  for label in labels { tab.click(label) }
+}
+
+pub fn press_times(tab: BrowserTab, label: Str, times: Int) {
+  for _ in 0..times { tab.click(label) }
+}
+
+pub fn rename(tab: BrowserTab, name: Str, new_name: Str) {
+  tab.click("Rewrite {name}")
+  tab.type("Name", new_name)
+  tab.click("Keep this page")
+}
+
+pub fn tear_out(tab: BrowserTab, name: Str) { press_all(tab, ["Rewrite {name}", "Tear out"]) }
 
 pub fn choose_reprise(tab: BrowserTab, bars: Int, bar: Int) {
   tab.click(css("#reprise"))
@@ -52,6 +70,28 @@ pub fn link_from(tab: BrowserTab) -> Text {
   tab.click("Copy a link to this book")
   link = tab.copied() else panic("nothing was copied")
   "/#{link.cut('#').1 else ""}"
+}
+
+pub fn link_to(book: Book) -> Text { "/#book={pack(book)}" }
+
+// The page lets a moment pass before it reads a link.
+const link_time = 1s
+
+pub fn open_link(link: Str, browser: Str = "tab") -> BrowserTab {
+  tab = open_tab(link, browser: browser)
+  wait(link_time)
+  tab
+}
+
+// Opens a link in a tab that's already open.
+pub fn follow_link(tab: BrowserTab, link: Str) {
+  tab.visit(link)
+  wait(link_time)
+}
+
+pub fn replace_by_link(tab: BrowserTab, book: Book) {
+  follow_link(tab, link_to(book))
+  tab.click("Replace my book")
 }
 
 pub data Silence {}

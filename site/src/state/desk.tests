@@ -1,11 +1,11 @@
 // Nothing that the composer has made may be lost without a word.
 import json
 import test_tabs { BrowserTab, css, open_tab, wait }
-import ../book/links { pack }
 import ../book/samples { plain, triangle }
 import ../sound/band { Band }
 import ../visits {
-  Silence, choose_chord, choose_reprise, form_in, link_from, open_with, pages_in, place, waltz_in,
+  Silence, choose_chord, choose_reprise, follow_link, form_in, link_from, link_to, open_with,
+  pages_in, place, press_all, press_times, tear_out, waltz_in,
 }
 
 with test_tabs, Band = Silence {}
@@ -22,21 +22,17 @@ type Edit =
 
 // Each of these can be made in any book whose second page isn't an ending.
 fn make(tab: BrowserTab, change: Edit) {
-  second = "Rewrite {tab.texts(css(".usable .name"))[1]}"
+  second = tab.texts(css(".usable .name"))[1]
   match change {
     :add_page => press_all(tab, ["Write a page", "Keep this page"])
-    :tag_page => press_all(tab, [second, "Ending", "Keep this page"])
-    :tear_out => press_all(tab, [second, "Tear out"])
+    :tag_page => press_all(tab, ["Rewrite {second}", "Ending", "Keep this page"])
+    :tear_out => tear_out(tab, second)
     :bookmark => tab.click(place(2))
     :set_leap => tab.type("Widest leap", "9")
     :set_rule => tab.click("A page may follow itself")
     :set_reprise => choose_reprise(tab, 2, 9)
     :set_chord => choose_chord(tab, 3, "Am")
   }
-}
-
-fn press_all(tab: BrowserTab, labels: [Text]) {
-  for label in labels { tab.click(label) }
 }
 
 // The pages, bookmarks, form and rules that a tab shows.
@@ -61,8 +57,7 @@ test "the browser asks before a half-written page is left" {
 test "the browser asks before a book that couldn't be saved is left" {
   tab = open_with(triangle())
   tab.set_storage_full(true)
-  tab.click("Write a page")
-  tab.click("Keep this page")
+  make(tab, :add_page)
   tab.reload()
   expect tab.browser_messages() == ["Leave site?"]
 }
@@ -150,8 +145,7 @@ test "edits go on while storage is full, and the first that fits saves them all"
 
 test "a link doesn't take a composer's bookmarks without asking" {
   tab = open_with(starter.with_bookmark(0, 1).with_bookmark(1, 5))
-  tab.visit("/#book={pack(Book.fresh(triangle(), 1))}")
-  wait(1s)
+  follow_link(tab, link_to(Book.fresh(triangle(), 1)))
   expect tab.is_visible("waltzes with your 2 bookmarks")
 }
 
@@ -160,8 +154,7 @@ test "after an edit of any kind, another book only comes in if the composer agre
   make(tab, each(Edit.all))
   work = work_in(tab)
   if each(true, false) {
-    tab.visit("/#book={pack(Book.fresh(triangle(), 1))}")
-    wait(1s)
+    follow_link(tab, link_to(Book.fresh(triangle(), 1)))
   } else {
     press_all(tab, ["Book", each("Start a blank book", "Bring back the first book")])
   }
@@ -239,12 +232,8 @@ test "a book that came in and hasn't been edited is as spare as ever, and its li
   tab = open_tab("/")
   link = link_from(tab)
   press_all(tab, ["Book", "Start a blank book", "Book", "Bring back the first book"])
-  for _ in 0..2 {
-    tab.visit(link)
-    wait(1s)
-  }
-
-  for _ in 0..3 { tab.click("Undo") }
+  for _ in 0..2 { follow_link(tab, link) }
+  press_times(tab, "Undo", 3)
   expect tab.is_disabled("Undo")
 }
 

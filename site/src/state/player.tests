@@ -4,7 +4,9 @@ import ../book/samples { plain, triangle }
 import ../book/starter { starter }
 import ../music/bars { Bar }
 import ../music/joins { Rules }
-import ../visits { Silence, bars_heard, choose_reprise, differences, open_with, waltz_in }
+import ../visits {
+  Silence, bars_heard, choose_reprise, differences, open_with, press_all, tear_out, waltz_in,
+}
 
 with test_tabs, Band = Silence {}
 
@@ -107,8 +109,7 @@ test "a waltz plays on when another tab tears out a page that isn't in it" {
   start_playing(first)
   wait(2.5s)
   second = open_tab("/")
-  second.click("Rewrite Stray")
-  second.click("Tear out")
+  tear_out(second, "Stray")
   wait(13s)
   expect waltz_in(first) == waltz and bars_heard() == bars_named(waltz)
 }
@@ -186,7 +187,7 @@ fn is_cut_off(bar: Int) -> Bool {
 test "a performance cuts off a tried bar, however the editor was closed, and opens at once" {
   tab = open_tab("/")
   tab.type("Tempo", "90")
-  for label in ["Rewrite Banshee", "Hear it"] { tab.click(label) }
+  press_all(tab, ["Rewrite Banshee", "Hear it"])
   way_out = each("escape", "Cancel", "Keep this page")
   if way_out == "escape" { tab.press(way_out) } else { tab.click(way_out) }
   wait(500ms)

@@ -2,7 +2,7 @@ import test_tabs { css, open_tab, role, wait }
 import ../book/manuscript { most_pages }
 import ../book/samples { plain, triangle, with_hermit }
 import ../music/bars { written }
-import ../visits { Silence, bars_heard, count_in, open_with, waltz_in }
+import ../visits { Silence, bars_heard, count_in, open_with, press_all, tear_out, waltz_in }
 
 with test_tabs, Band = Silence {}
 
@@ -68,8 +68,7 @@ test "leaving a changed page asks first, and changes nothing" {
 
 test "tearing out a page mends the waltz" {
   tab = open_with(triangle().with_bookmark(4, 1).with_bookmark(15, 2))
-  tab.click("Rewrite Noon")
-  tab.click("Tear out")
+  tear_out(tab, "Noon")
   expect count_in(tab) == "1" and not waltz_in(tab).has("Noon")
   expect tab.is_visible("waltz with your 1 bookmark")
 }
@@ -79,8 +78,7 @@ test "a draft is kept in the right place after another tab tears out a page" {
   (first, second) = (open_with(triangle()), open_tab("/"))
   first.click("Rewrite Noon")
   first.type("Name", "Midday")
-  second.click("Rewrite {torn}")
-  second.click("Tear out")
+  tear_out(second, torn)
   first.click("Keep this page")
   expect first.texts(css("#pages .name")).join(" ") == left
 }
@@ -89,7 +87,7 @@ test "Tear out isn't offered once another tab has rewritten the page" {
   (first, second) = (open_with(triangle()), open_tab("/"))
   first.click("Rewrite Noon")
   expect first.is_visible("Tear out")
-  for label in ["Rewrite Noon", "Opening", "Keep this page"] { second.click(label) }
+  press_all(second, ["Rewrite Noon", "Opening", "Keep this page"])
   expect not first.is_visible("Tear out")
 }
 

@@ -1,4 +1,4 @@
-import test_tabs { BrowserTab, css, open_blank_tab, open_tab, role, wait }
+import test_tabs { BrowserTab, css, open_blank_tab, open_tab, role }
 import ../book/form { Form }
 import ../book/manuscript { Manuscript }
 import ../book/samples { all_alike, back_at, fullest, starter_in, triangle }
@@ -6,7 +6,7 @@ import ../music/joins { Rules }
 import ../sound/band { Band }
 import ../visits {
   Silence, choices_at, choose_chord, choose_reprise, count_in, differences, form_in, link_from,
-  open_with, place, waltz_in,
+  open_link, open_with, place, waltz_in,
 }
 
 with test_tabs, Band = Silence {}
@@ -54,8 +54,7 @@ test "Classic replaces the form, and a reload, a link and another tab all have i
   expect count_in(other) == "104,802,422" and form_in(other) == classic_in_words
   tab.click("Shuffle now")
   waltz = waltz_in(tab)
-  friend = open_tab(link_from(tab), browser: "friend")
-  wait(1s)
+  friend = open_link(link_from(tab), browser: "friend")
   tab.reload()
   for shown in [tab, friend] {
     expect count_in(shown) == "104,802,422" and form_in(shown) == classic_in_words

@@ -1,15 +1,14 @@
 // Going back to the previous waltz.
 import json
-import test_tabs { BrowserTab, css, open_blank_tab, open_tab, wait }
+import test_tabs { BrowserTab, css, open_blank_tab, open_tab }
 import ../book/book { Book }
-import ../book/links { pack }
 import ../book/manuscript { Manuscript, Page }
 import ../book/samples { all_alike, back_at, plain, triangle }
 import ../music/bars { written }
 import ../sound/band { Band }
 import ../visits {
-  Silence, choose_chord, choose_reprise, count_in, differences, link_from, open_with, place,
-  waltz_in,
+  Silence, choose_chord, choose_reprise, count_in, differences, link_from, link_to, open_link,
+  open_with, place, press_all, press_times, rename, replace_by_link, tear_out, waltz_in,
 }
 
 with test_tabs, Band = Silence {}
@@ -70,14 +69,13 @@ test "the book remembers the latest twenty" {
 
 test "a MIDI file, a link and a reload all have the waltz that came back" {
   tab = open_tab("/")
-  for label in ["Classic", "Book", "Save this waltz as MIDI"] { tab.click(label) }
+  press_all(tab, ["Classic", "Book", "Save this waltz as MIDI"])
   noted = shuffle(tab, 1)[0]
   expect go_back(tab) == noted and count_in(tab) == "104,802,422"
-  for label in ["Book", "Save this waltz as MIDI"] { tab.click(label) }
+  press_all(tab, ["Book", "Save this waltz as MIDI"])
   files = tab.downloads().map(file => file.body)
   expect files.size == 2 and files[1] == files[0]
-  theirs = open_tab(link_from(tab), browser: "friend")
-  wait(1s)
+  theirs = open_link(link_from(tab), browser: "friend")
   expect waltz_in(theirs) == noted
   tab.reload()
   expect waltz_in(tab) == noted and tab.is_disabled("Previous waltz")
@@ -198,8 +196,7 @@ fn just_shuffled() -> BrowserTab {
   manuscript = Manuscript { pages: [plain("Stray", "a.....")] + triangle().pages }
   pages = loved.filter_map(name => manuscript.pages.first_where(page => page.name == name))
   book = Book.fresh(manuscript, 1).turned_to(pages) else panic("that isn't a waltz")
-  tab = open_tab("/#book={pack(book)}")
-  wait(1s)
+  tab = open_link(link_to(book))
   expect shuffle(tab, 1)[0] == loved
   tab
 }
@@ -216,10 +213,8 @@ test "a waltz that an edit rules out doesn't come back until that edit is undone
     :bookmark => tab.click(place(first_change(tab)))
     :leap => tab.type("Widest leap", "2")
     :form => choose_reprise(tab, 2, 9)
-    :tear_out => for label in ["Rewrite Noon", "Tear out"] { tab.click(label) }
-    :blank_book => for label in ["Book", "Start a blank book", "Replace my book"] {
-      tab.click(label)
-    }
+    :tear_out => tear_out(tab, "Noon")
+    :blank_book => press_all(tab, ["Book", "Start a blank book", "Replace my book"])
   }
 
   edited = waltz_in(tab)
@@ -232,12 +227,10 @@ test "a waltz that an edit rules out doesn't come back until that edit is undone
 test "a waltz comes back after edits that it still fits, in this tab or another" {
   tab = just_shuffled()
   editor = if each(true, false) { tab } else { open_tab("/") }
-  for label in ["Rewrite Stray", "Tear out", "Rewrite Noon"] { editor.click(label) }
+  tear_out(editor, "Stray")
+  editor.click("Rewrite Noon")
   editor.type("Name", "Midday")
-  for label in ["Ending", "Keep this page", "Write a page", "Keep this page"] {
-    editor.click(label)
-  }
-
+  press_all(editor, ["Ending", "Keep this page", "Write a page", "Keep this page"])
   editor.click(place(1))
   choose_chord(editor, 3, "Am")
   expect go_back(tab) == loved.map(name => name.replace("Noon", "Midday"))
@@ -256,7 +249,8 @@ test "a waltz follows two pages that another tab renamed while this one slept" {
 
 test "a new page doesn't stand in for a torn one, even with its name and its index" {
   tab = just_shuffled()
-  for label in ["Rewrite Dusk", "Tear out", "Write a page", "Ending"] { tab.click(label) }
+  tear_out(tab, "Dusk")
+  press_all(tab, ["Write a page", "Ending"])
   tab.type("Name", "Dusk")
   tab.click("Keep this page")
   expect waltz_in(tab).size == 16 and tab.is_disabled("Previous waltz")
@@ -264,9 +258,7 @@ test "a new page doesn't stand in for a torn one, even with its name and its ind
 
 test "nor do the pages of another book that has as many" {
   tab = just_shuffled()
-  tab.visit("/#book={pack(Book.fresh(all_alike(["W", "X", "Y", "Z"]), 1))}")
-  wait(1s)
-  tab.click("Replace my book")
+  replace_by_link(tab, Book.fresh(all_alike(["W", "X", "Y", "Z"]), 1))
   expect waltz_in(tab).size == 16 and tab.is_disabled("Previous waltz")
 }
 
@@ -285,14 +277,15 @@ fn loosen_rules(tab: BrowserTab) {
 test "the first book's Mole doesn't stand in for the page that had replaced it" {
   tab = open_tab("/")
   loosen_rules(tab)
-  for label in ["Rewrite Mole", "Tear out", "Write a page", "Keep this page"] { tab.click(label) }
+  tear_out(tab, "Mole")
+  press_all(tab, ["Write a page", "Keep this page"])
   replaced = shuffle_past(tab, "Bramble")
-  for label in ["Book", "Bring back the first book", "Replace my book"] { tab.click(label) }
+  press_all(tab, ["Book", "Bring back the first book", "Replace my book"])
   loosen_rules(tab)
   if each(true, false) {
     expect go_back(tab) == replaced[replaced.size - 2]
   } else {
-    for _ in 0..3 { tab.click("Undo") }
+    press_times(tab, "Undo", 3)
     expect go_back(tab) == replaced[replaced.size - 1]
   }
 }
@@ -300,9 +293,7 @@ test "the first book's Mole doesn't stand in for the page that had replaced it" 
 // Opens another book like that one, but with this page for Noon.
 fn open_variant(tab: BrowserTab, noon: Page, stray: Text = "Stray") {
   pages = [plain(stray, "a.....")] + triangle().with_page(1, noon).pages
-  tab.visit("/#book={pack(Book.fresh(Manuscript { pages }, 2))}")
-  wait(1s)
-  tab.click("Replace my book")
+  replace_by_link(tab, Book.fresh(Manuscript { pages }, 2))
 }
 
 test "no page of another book stands for one that it differs from, in this tab or another" {
@@ -320,7 +311,7 @@ test "no page of another book stands for one that it differs from, in this tab o
     ),
   )
   expect tab.is_disabled("Previous waltz")
-  for label in ["Undo", "Redo"] { opener.click(label) }
+  press_all(opener, ["Undo", "Redo"])
   expect tab.is_disabled("Previous waltz")
 
   // Nor does Undo take a waltz of that book for one of this.
@@ -333,29 +324,24 @@ test "a page of another book that's just like a remembered one stands for it fro
   tab = just_shuffled()
   editor = if each(true, false) { tab } else { open_tab("/") }
   open_variant(editor, triangle().pages[1], stray: "Waif")
-  for label in [place(1), "Lift all bookmarks", "Rewrite Noon"] { editor.click(label) }
-  editor.type("Name", "Midday")
-  editor.click("Keep this page")
+  press_all(editor, [place(1), "Lift all bookmarks"])
+  rename(editor, "Noon", "Midday")
   expect go_back(tab) == loved.map(name => name.replace("Noon", "Midday"))
 }
 
 // Tears out one page, and gives its name to another.
 fn usurp(tab: BrowserTab, torn: Str, twin: Str) {
-  for label in ["Rewrite {torn}", "Tear out", "Rewrite {twin}"] { tab.click(label) }
-  tab.type("Name", torn)
-  tab.click("Keep this page")
+  tear_out(tab, torn)
+  rename(tab, twin, torn)
 }
 
 test "a waltz keeps Hush when its twin takes its name and that's undone, in this tab or another" {
   tab = open_tab("/")
-  for label in ["Write a page", "Ending", "Keep this page"] { tab.click(label) }
+  press_all(tab, ["Write a page", "Ending", "Keep this page"])
   replaced = shuffle_past(tab, "Hush")
   editor = if each(true, false) { tab } else { open_tab("/") }
   usurp(editor, "Hush", "Bramble")
-  for label in each(["Undo"], ["Undo", "Redo", "Undo"]) {
-    for _ in 0..2 { editor.click(label) }
-  }
-
+  for label in each(["Undo"], ["Undo", "Redo", "Undo"]) { press_times(editor, label, 2) }
   expect go_back(tab) == replaced.last()
 }
 
@@ -363,7 +349,7 @@ test "nor does a book of two twins lose its other waltz that way" {
   tab = open_with(all_alike(["X", "Y"]))
   opened = shuffle(tab, 1)[0]
   usurp(tab, "X", "Y")
-  for _ in 0..2 { tab.click("Undo") }
+  press_times(tab, "Undo", 2)
   expect tab.is_enabled("Previous waltz") and go_back(tab) == opened
 }
 

@@ -2,15 +2,14 @@ import random
 import test_tabs { BrowserTab, open_tab, wait }
 import ../book/samples { triangle }
 import ../sound/band { Band }
-import ../visits { Silence, count_in, open_with, place, waltz_in }
+import ../visits { Silence, count_in, open_with, place, press_all, press_times, tear_out, waltz_in }
 
 with test_tabs, Band = Silence {}
 
 test "Undo brings back a torn page with its bookmark and its waltz, and Redo tears it again" {
   tab = open_with(triangle().with_bookmark(1, 1))
   before = waltz_in(tab)
-  tab.click("Rewrite Noon")
-  tab.click("Tear out")
+  tear_out(tab, "Noon")
   tab.click("Undo")
   expect count_in(tab) == "5,461" and waltz_in(tab) == before
   tab.click("Redo")
@@ -25,8 +24,7 @@ test "a run of slider moves is one step to undo" {
   tab.type("Widest leap", "8")
   tab.press("ctrl+z")
   expect tab.value("Widest leap") == "7"
-  tab.click("Undo")
-  tab.click("Undo")
+  press_times(tab, "Undo", 2)
   expect tab.value("Widest leap") == "4" and tab.is_disabled("Undo")
 }
 
@@ -35,7 +33,7 @@ test "a shuffle ends a run of slider moves, even in a performance" {
   first = waltz_in(tab)
   tab.type("Widest leap", "12")
   if each(true, false) {
-    for _ in 0..3 { tab.click("Shuffle now") }
+    press_times(tab, "Shuffle now", 3)
   } else {
     tab.type("Tempo", "240")
     tab.click("Perform")
@@ -126,14 +124,11 @@ test "Undo can't erase another tab's work" {
 test "starting again asks before it replaces the composer's own pages" {
   tab = open_with(triangle())
   for (answer, count) in [("Cancel", "10,923"), ("Replace my book", "0")] {
-    tab.click("Book")
-    tab.click("Start a blank book")
-    tab.click(answer)
+    press_all(tab, ["Book", "Start a blank book", answer])
     expect count_in(tab) == count
   }
 
-  tab.click("Book")
-  tab.click("Bring back the first book")
+  press_all(tab, ["Book", "Bring back the first book"])
   expect count_in(tab) == "14,619,984,946,324"
 }
 
