@@ -1,12 +1,10 @@
 #!/usr/bin/env -S python3 -B
 """Times edits and shuffles of a full book, in the built page, while it performs."""
-import base64
-import json
 import random
 import signal
 import unittest
 
-from studio import open_tab
+from studio import link_to, open_tab
 
 # In seconds. The synthesizer schedules a bar this far ahead, so a longer stall would be heard.
 LEAD = 0.15
@@ -30,9 +28,7 @@ def link(harmony, leap, reprise):
         pages.append({"name": f"P{index}", "bar": bar, "is_opening": True, "is_ending": True})
     rules = {"leap": leap, "harmony": harmony, "may_repeat": True}
     form = {"reprise": {"length": reprise[0], "start": reprise[1]}} if reprise else {}
-    manuscript = {"pages": pages, "rules": rules, "form": form}
-    parcel = json.dumps({"manuscript": manuscript, "order": [None] * 16})
-    return "book=" + base64.urlsafe_b64encode(parcel.encode()).decode().rstrip("=")
+    return link_to({"pages": pages, "rules": rules, "form": form}, [None] * 16)
 
 
 def seconds_of(tab, step):

@@ -1,15 +1,13 @@
 #!/usr/bin/env -S python3 -B
 """Records the built page's real synthesizer, and writes down the notes that are in the samples."""
-import base64
 import cmath
 import functools
-import json
 import math
 import operator
 import signal
 import unittest
 
-from studio import RATE, open_tab
+from studio import RATE, link_to, open_tab
 
 # Each page's chord and tune, and then its melody, bass and chord as they should sound. The celesta
 # is an octave above what's written.
@@ -41,8 +39,7 @@ def link():
         bar = {"chord": chord, "melody": melody}
         pages.append({"name": chord, "bar": bar, "is_opening": True, "is_ending": True})
     rules = {"leap": 21, "harmony": "wild"}
-    parcel = json.dumps({"manuscript": {"pages": pages, "rules": rules}, "order": WALTZ})
-    return "book=" + base64.urlsafe_b64encode(parcel.encode()).decode().rstrip("=")
+    return link_to({"pages": pages, "rules": rules}, WALTZ)
 
 
 def perform(tab, nervousness=0, tempo=90):

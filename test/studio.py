@@ -106,6 +106,12 @@ def start_chromium(profile):
     return subprocess.Popen(command, stdin=subprocess.PIPE, stdout=subprocess.PIPE)
 
 
+def link_to(manuscript, order):
+    """The fragment of a link that holds this book, open at this order of its pages."""
+    parcel = json.dumps({"manuscript": manuscript, "order": order})
+    return "book=" + base64.urlsafe_b64encode(parcel.encode()).decode().rstrip("=")
+
+
 @contextlib.contextmanager
 def open_tab(fragment, seconds):
     """A new browser that shows the page, with a tape of this length."""

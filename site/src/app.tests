@@ -1,12 +1,8 @@
 import json
 import test_tabs { BrowserTab, css, open_blank_tab, open_tab, wait }
 import ./book/book { Book }
-import ./book/manuscript { Manuscript }
-import ./book/samples { all_alike, mended_names, misnamed, plain, triangle }
-import ./visits {
-  Silence, count_in, differences, open_with, pages_in, press_all, replace_by_link, tear_out,
-  waltz_in,
-}
+import ./book/samples { all_alike, mended_names, misnamed, triangle, with_stray }
+import ./visits { Silence, count_in, differences, open_with, pages_in, press_all, replace_by_link, tear_out, waltz_in }
 
 with test_tabs, Band = Silence {}
 
@@ -120,7 +116,7 @@ test "a new tab opens at the waltz that was saved last, however it came" {
 }
 
 test "a reload keeps the waltz even if the pages were renumbered without this tab hearing" {
-  tab = open_with(Manuscript { pages: [plain("Stray", "a.....")] + triangle().pages })
+  tab = open_with(with_stray())
   tab.click("Shuffle now")
   shown = waltz_in(tab)
   tab.store(:local, "manuscript", json.encode(triangle()), is_heard: false)

@@ -1,5 +1,5 @@
 import ../music/joins { Rules }
-import ./samples { back_at, plain, triangle }
+import ./samples { back_at, plain, seesaw, triangle }
 import ./starter { starter }
 
 fn changed_by_shuffle(edit book: Book, nervousness: Nervousness, seed: Int) -> List<Int> {
@@ -63,9 +63,6 @@ test "without a form, a seed gives the shuffle that it always has" {
     "Key Cobweb Comet Fern Lantern Owl Moth Key Moth Toad Candle Sigh Mist Ghost Raven Hush",
   ]
 }
-
-// Dawn and Dusk, by turns.
-fn seesaw() -> List<Page> { List.filled_by(16, at => triangle().pages[at % 2 * 2]) }
 
 test "a book turns to the very pages that it's given, whatever their indexes" {
   manuscript = Manuscript { pages: each(triangle().pages, triangle().pages.reversed()) }

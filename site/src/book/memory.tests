@@ -1,5 +1,5 @@
 import ./book { Nervousness }
-import ./samples { all_alike, plain, triangle }
+import ./samples { all_alike, plain, seesaw, triangle }
 import ../music/bars { written }
 import ../music/joins { Rules }
 import ./starter { starter }
@@ -45,18 +45,17 @@ test "only the latest twenty are remembered, and a shuffle that changes nothing 
 }
 
 test "a waltz that's been ruled out is passed over, and there's no way forward to it" {
-  (dawn, noon, dusk) = (triangle().pages[0], triangle().pages[1], triangle().pages[2])
-  seesaw = List.filled_by(16, at => if at % 2 == 0 { dawn } else { dusk })
-  with_noon = [dawn, noon] + seesaw[2..]
+  (dawn, noon) = (triangle().pages[0], triangle().pages[1])
+  with_noon = [dawn, noon] + seesaw()[2..]
   var memory = Memory {
-    waltzes: [seesaw, with_noon].map(pages => pages.map(page => Likeness { page })),
+    waltzes: [seesaw(), with_noon].map(pages => pages.map(page => Likeness { page })),
   }
 
   var book = Book.fresh(triangle().with_bookmark(1, 2).with_bookmark(4, 1), 1)
   expect not memory.go_back(edit book)
 
   book = book.revised(triangle().with_bookmark(1, 2), 1)
-  expect memory.go_back(edit book) and book.pages_in_order() == seesaw
+  expect memory.go_back(edit book) and book.pages_in_order() == seesaw()
   expect not memory.can_go_back(book.revised(triangle(), 1))
 }
 

@@ -17,6 +17,14 @@ pub fn triangle() -> Manuscript {
   }
 }
 
+// A waltz of the triangle, with Dawn and Dusk by turns.
+pub fn seesaw() -> List<Page> { List.filled_by(16, at => triangle().pages[at % 2 * 2]) }
+
+// The triangle, after a page that no waltz can use. Tearing that out renumbers the others.
+pub fn with_stray() -> Manuscript {
+  Manuscript { pages: [plain("Stray", "a.....")] + triangle().pages }
+}
+
 // The editor couldn't make this book, but anyone can put it in a link.
 pub fn misnamed() -> Manuscript {
   strays = [plain("Noon", "B....."), plain("", "A....."), plain("w".repeat(300), "A.....")]
@@ -51,7 +59,14 @@ pub fn all_alike(names: [Text]) -> Manuscript {
   Manuscript { pages: names.map(name => Page { ..opening(name, "A....."), is_ending: true }) }
 }
 
-// As many of those as a book holds, in every order.
+// Bars 1 and 9 are both X or both Z, and the reprise and the bookmarks fix all the others.
+pub fn two_waltzes() -> Manuscript {
+  var manuscript = Manuscript { ..all_alike(["X", "Y", "Z"]), form: back_at(8, 9) }
+  for at, page in [1, 0, 1, 0, 1, 2, 1] { manuscript = manuscript.with_bookmark(at + 1, page) }
+  manuscript
+}
+
+// As many pages that are all alike as a book holds, in every order.
 pub fn fullest() -> Manuscript {
   names = List.filled_by(64, page => "Page {page + 1}")
   Manuscript { ..all_alike(names), rules: Rules { may_repeat: true } }

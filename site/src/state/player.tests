@@ -1,6 +1,6 @@
 import test_tabs { BrowserTab, css, open_tab, wait }
 import ../book/manuscript { Manuscript }
-import ../book/samples { plain, triangle }
+import ../book/samples { triangle, with_stray }
 import ../book/starter { starter }
 import ../music/bars { Bar }
 import ../music/joins { Rules }
@@ -103,8 +103,7 @@ test "the tempo and the dial are heard from the next bar" {
 }
 
 test "a waltz plays on when another tab tears out a page that isn't in it" {
-  stray = plain("Stray", "a.....")
-  first = open_with(Manuscript { pages: [stray] + triangle().pages })
+  first = open_with(with_stray())
   waltz = waltz_in(first)
   start_playing(first)
   wait(2.5s)

@@ -1,7 +1,7 @@
 import test_tabs { BrowserTab, css, open_blank_tab, open_tab, role }
 import ../book/form { Form }
 import ../book/manuscript { Manuscript }
-import ../book/samples { all_alike, back_at, fullest, starter_in, triangle }
+import ../book/samples { back_at, fullest, starter_in, triangle, two_waltzes }
 import ../music/joins { Rules }
 import ../sound/band { Band }
 import ../visits {
@@ -110,9 +110,7 @@ test "only a reprise that ends by bar 16 can be chosen" {
 }
 
 test "a changed page in the reprise counts twice on the dial" {
-  var manuscript = Manuscript { ..all_alike(["X", "Y", "Z"]), form: back_at(8, 9) }
-  for at, page in [1, 0, 1, 0, 1, 2, 1] { manuscript = manuscript.with_bookmark(at + 1, page) }
-  tab = open_with(manuscript)
+  tab = open_with(two_waltzes())
   expect count_in(tab) == "2"
   tab.type("Nervousness", "1")
   for _ in 0..3 {

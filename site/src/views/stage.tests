@@ -2,8 +2,8 @@
 import json
 import test_tabs { BrowserTab, css, open_blank_tab, open_tab }
 import ../book/book { Book }
-import ../book/manuscript { Manuscript, Page }
-import ../book/samples { all_alike, back_at, plain, triangle }
+import ../book/manuscript { Page }
+import ../book/samples { all_alike, plain, triangle, two_waltzes, with_stray }
 import ../music/bars { written }
 import ../sound/band { Band }
 import ../visits {
@@ -139,9 +139,7 @@ test "each tab remembers its own waltzes" {
 }
 
 test "a book with two waltzes goes back through each time that it had them" {
-  var manuscript = Manuscript { ..all_alike(["X", "Y", "Z"]), form: back_at(8, 9) }
-  for at, page in [1, 0, 1, 0, 1, 2, 1] { manuscript = manuscript.with_bookmark(at + 1, page) }
-  tab = open_with(manuscript)
+  tab = open_with(two_waltzes())
   expect count_in(tab) == "2"
   opened = shuffle(tab, 3)[0]
   for _ in 0..3 {
@@ -191,9 +189,9 @@ const loved: List<Text> = [
   "Dawn", "Dusk", "Noon", "Dusk",
 ]
 
-// The triangle, after a page that no waltz can use, and just shuffled from the loved waltz.
+// The book with Stray, just shuffled from the loved waltz.
 fn just_shuffled() -> BrowserTab {
-  manuscript = Manuscript { pages: [plain("Stray", "a.....")] + triangle().pages }
+  manuscript = with_stray()
   pages = loved.filter_map(name => manuscript.pages.first_where(page => page.name == name))
   book = Book.fresh(manuscript, 1).turned_to(pages) else panic("that isn't a waltz")
   tab = open_link(link_to(book))
@@ -292,8 +290,8 @@ test "the first book's Mole doesn't stand in for the page that had replaced it" 
 
 // Opens another book like that one, but with this page for Noon.
 fn open_variant(tab: BrowserTab, noon: Page, stray: Text = "Stray") {
-  pages = [plain(stray, "a.....")] + triangle().with_page(1, noon).pages
-  replace_by_link(tab, Book.fresh(Manuscript { pages }, 2))
+  variant = with_stray().with_page(0, plain(stray, "a.....")).with_page(2, noon)
+  replace_by_link(tab, Book.fresh(variant, 2))
 }
 
 test "no page of another book stands for one that it differs from, in this tab or another" {
