@@ -23,6 +23,11 @@ fn bars_named(names: [Text]) -> List<Bar> {
 
 fn lit_bars(tab: BrowserTab) -> List<Text> { tab.texts(css("[aria-current=true] .position")) }
 
+// For each time that the band was hushed, how many bars it had been given by then.
+fn hushes() -> List<Int> {
+  Band.hush.calls.map(hush => Band.play.calls.count(bar => bar.start_index < hush.start_index))
+}
+
 test "the book plays the waltz that it shows, shuffles, and plays the next" {
   tab = open_tab("/")
   first = waltz_in(tab)
@@ -44,7 +49,8 @@ test "Stop silences the book, and Perform begins again from the opening" {
   wait(1.5s)
   tab.click("Stop")
   wait(30s)
-  expect bars_heard().size == 2 and Band.hush.calls.size == 2 and lit_bars(tab).is_empty()
+  expect bars_heard().size == 2 and lit_bars(tab).is_empty()
+  expect hushes() == [0, 2]  // These are Perform's and Stop's.
   tab.click("Perform")
   expect lit_bars(tab) == ["1"]
 }
@@ -120,8 +126,8 @@ test "a reprise that's still to come is played without a break, and in the next 
   choose_reprise(tab, 4, 9)
   wait(31s)
   heard = bars_heard()
-  expect heard.size == 32 and Band.hush.calls.size == 1
-  expect heard[8..12] == heard[..4] and heard[24..28] == heard[16..20]
+  expect heard.size == 32 and heard[8..12] == heard[..4] and heard[24..28] == heard[16..20]
+  expect hushes() == [0]  // This is Perform's, so the edit made none.
 }
 
 test "a reprise that would change bars already heard starts the waltz over" {
@@ -142,7 +148,8 @@ test "going back breaks off, pauses, plays the whole of the previous waltz, and 
   expect lit_bars(tab) == ["3"] and bars_heard().size == 19
   tab.click("Previous waltz")
   wait(1.1s)
-  expect Band.hush.calls.size == 2 and bars_heard().size == 19 and lit_bars(tab).is_empty()
+  expect bars_heard().size == 19 and lit_bars(tab).is_empty()
+  expect hushes() == [0, 19]  // These are Perform's and Previous waltz's.
   wait(16s)
   expect bars_heard()[19..] == bars_named(first)
   wait(18s)
@@ -174,13 +181,8 @@ test "going back leaves a resting book at rest, and B with nowhere to go doesn't
   wait(2.5s)
   tab.press("b")
   wait(13s)
-  expect bars_heard() == bars_named(first) and Band.hush.calls.size == 2
-}
-
-// Whether the band was hushed after one bar was given to it, and before the next.
-fn is_cut_off(bar: Int) -> Bool {
-  (this, next) = (Band.play.calls[bar], Band.play.calls[bar + 1])
-  Band.hush.calls.any(call => this.start_index < call.start_index < next.start_index)
+  expect bars_heard() == bars_named(first)
+  expect hushes() == [0, 0]  // These are Shuffle now's and Perform's, so neither B made one.
 }
 
 test "a performance cuts off a tried bar, however the editor was closed, and opens at once" {
@@ -192,5 +194,5 @@ test "a performance cuts off a tried bar, however the editor was closed, and ope
   wait(500ms)
   if each(true, false) { tab.click("Perform") } else { tab.press("p") }
   expect bars_heard() == bars_named(["Banshee", waltz_in(tab)[0]]) and lit_bars(tab) == ["1"]
-  expect is_cut_off(0)
+  expect hushes().has(1)  // One came between the tried bar and the opening.
 }
