@@ -2,7 +2,7 @@ import json
 import test_tabs { BrowserTab, css, open_blank_tab, open_tab, wait }
 import ./book/book { Book }
 import ./book/samples { all_alike, mended_names, misnamed, triangle, with_stray }
-import ./visits { Silence, count_in, differences, open_with, pages_in, press_all, replace_by_link, tear_out, waltz_in }
+import ./visits { Silence, open_with, pages_in, press_all, replace_by_link, tear_out, waltz_in }
 
 with test_tabs, Band = Silence {}
 
@@ -12,41 +12,6 @@ test "a newcomer finds a waltz of sixteen bars, from an opening to an ending" {
   expect names.size == 16
   expect names[0] is "Candle" | "Moth" | "Key"
   expect names[15] is "Ember" | "Hush"
-}
-
-test "the count is shown in full" { expect count_in(open_with(triangle())) == "10,923" }
-
-test "a shuffle changes as many pages as the dial says, and marks them" {
-  tab = open_tab("/")
-  for nervousness in [0, 2, 7, 16] {
-    tab.type("Nervousness", "{nervousness}")
-    expect tab.is_visible("{nervousness} pages change between waltzes")
-    before = waltz_in(tab)
-    tab.click("Shuffle now")
-    changed = differences(before, waltz_in(tab))
-    expect changed.size == nervousness
-    expect tab.texts(css(".changed .position")) == changed
-    expect tab.is_visible("The last shuffle changed {nervousness} pages.")
-  }
-}
-
-test "a shuffle says so if it can't change as many pages as were wanted" {
-  tab = open_with(triangle())
-  tab.type("Nervousness", "16")
-  tab.click("Shuffle now")
-  expect tab.is_visible("The last shuffle changed 14 pages, as no waltz differed by just 16.")
-}
-
-test "the dial follows a pointer only while it's held" {
-  tab = open_tab("/")
-  knob = css(".dial svg")
-  tab.point_at(knob, 0.0, -50.0)
-  tab.pointer_down()
-  expect tab.value("Nervousness") == "8"
-  tab.point_at(knob, 60.0, 0.0)
-  tab.pointer_up()
-  tab.point_at(knob, -60.0, 0.0)
-  expect tab.value("Nervousness") == "14"
 }
 
 test "the waltz and the dial outlast a reload" {

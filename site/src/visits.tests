@@ -42,6 +42,22 @@ pub fn rename(tab: BrowserTab, name: Str, new_name: Str) {
 
 pub fn tear_out(tab: BrowserTab, name: Str) { press_all(tab, ["Rewrite {name}", "Tear out"]) }
 
+// Returns the waltz that it began with, and then each that a shuffle gave.
+pub fn shuffle(tab: BrowserTab, times: Int) -> List<List<Text>> {
+  var waltzes: List<List<Text>> = [waltz_in(tab)]
+  for _ in 0..times {
+    tab.click("Shuffle now")
+    waltzes.push(waltz_in(tab))
+  }
+
+  waltzes
+}
+
+pub fn go_back(tab: BrowserTab) -> List<Text> {
+  tab.click("Previous waltz")
+  waltz_in(tab)
+}
+
 pub fn choose_reprise(tab: BrowserTab, bars: Int, bar: Int) {
   tab.click(css("#reprise"))
   tab.click(if bars == 1 { "Bar 1" } else { "Bars 1 to {bars}" })
