@@ -70,6 +70,31 @@ pub fn choose_chord(tab: BrowserTab, bar: Int, option: Str) {
   tab.click(role(:option, option))
 }
 
+pub type Edit =
+  | add_page
+  | tag_page
+  | tear_out
+  | bookmark
+  | set_leap
+  | set_rule
+  | set_reprise
+  | set_chord
+
+// Each of these can be made in any book whose second page isn't an ending.
+pub fn make(tab: BrowserTab, change: Edit) {
+  second = tab.texts(css(".usable .name"))[1]
+  match change {
+    :add_page => press_all(tab, ["Write a page", "Keep this page"])
+    :tag_page => press_all(tab, ["Rewrite {second}", "Ending", "Keep this page"])
+    :tear_out => tear_out(tab, second)
+    :bookmark => tab.click(place(2))
+    :set_leap => tab.type("Widest leap", "9")
+    :set_rule => tab.click("A page may follow itself")
+    :set_reprise => choose_reprise(tab, 2, 9)
+    :set_chord => choose_chord(tab, 3, "Am")
+  }
+}
+
 // What a bar's menu offers.
 pub fn choices_at(tab: BrowserTab, bar: Int) -> List<Text> {
   tab.click("Choose the page for bar {bar}")
@@ -80,6 +105,17 @@ pub fn choices_at(tab: BrowserTab, bar: Int) -> List<Text> {
 
 // The reprise, and then each bar that has a chord asked of it.
 pub fn form_in(tab: BrowserTab) -> List<Text> { tab.texts(css("#reprise, #form .asked")) }
+
+// The pages, bookmarks, form and rules that a tab shows.
+pub fn work_in(tab: BrowserTab) -> (List<Text>, List<Text>, List<Text>, Text, Bool) {
+  (
+    tab.texts(css("#pages .leaf")),
+    tab.texts(css("#waltz [aria-pressed=true] .name")),
+    form_in(tab),
+    tab.value("Widest leap"),
+    tab.is_checked("A page may follow itself"),
+  )
+}
 
 pub fn link_from(tab: BrowserTab) -> Text {
   tab.click("Book")

@@ -2,7 +2,9 @@ import test_tabs { css, open_tab, role, wait }
 import ../book/manuscript { most_pages }
 import ../book/samples { plain, triangle, with_hermit }
 import ../music/bars { written }
-import ../visits { Silence, bars_heard, count_in, open_with, press_all, tear_out, waltz_in }
+import ../visits {
+  Edit, Silence, bars_heard, count_in, make, open_with, pages_in, press_all, tear_out, waltz_in,
+}
 
 with test_tabs, Band = Silence {}
 
@@ -89,6 +91,20 @@ test "Tear out isn't offered once another tab has rewritten the page" {
   expect first.is_visible("Tear out")
   press_all(second, ["Rewrite Noon", "Opening", "Keep this page"])
   expect not first.is_visible("Tear out")
+}
+
+test "whatever another tab has done, Tear out is only offered if it takes the page that was opened" {
+  (first, second) = (open_with(triangle()), open_tab("/"))
+  first.click("Rewrite Noon")
+  change = each(Edit.all)
+  make(second, change)
+  if change is :tag_page | :tear_out {
+    expect not first.is_visible("Tear out")
+  } else {
+    others = pages_in(second).filter(name => name != "Noon")
+    first.click("Tear out")
+    expect pages_in(second) == others
+  }
 }
 
 test "a full book is counted exactly, and takes no more pages" {

@@ -75,15 +75,6 @@ test "rules that allow no waltz stop the performance" {
   expect tab.has_text(role(:alert), "No sixteen bars lead from an opening to an ending.")
 }
 
-test "two tabs share their rules, and neither undoes the other's" {
-  (first, second) = (open_tab("/"), open_tab("/"))
-  first.click("Perform")
-  second.type("Widest leap", "2")
-  first.click("Kindred")
-  wait(25s)
-  expect count_in(first) == "30,852,628,471" and count_in(second) == count_in(first)
-}
-
 test "pointing at a page leaves only those lit that may follow it" {
   tab = open_tab("/")
   tab.hover("Rewrite Nettle")

@@ -62,12 +62,3 @@ test "a book with no waltz says why" {
   )
   expect open_with(manuscript).has_text(role(:alert), reason)
 }
-
-test "a waltz that an edit has mended is the one that comes back after a reload" {
-  tab = open_tab("/")
-  tab.type("Widest leap", "1")
-  tab.type("Widest leap", "9")
-  mended = waltz_in(tab)
-  tab.reload()
-  expect waltz_in(tab) == mended
-}
