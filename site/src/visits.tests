@@ -18,6 +18,9 @@ pub fn waltz_in(tab: BrowserTab) -> List<Text> { tab.texts(css("#waltz .name")) 
 pub fn pages_in(tab: BrowserTab) -> List<Text> { tab.texts(css("#pages .name")) }
 pub fn count_in(tab: BrowserTab) -> Text { tab.texts(css("#count")).join("") }
 
+// The bars, counting from 1, that are marked as the last shuffle's changes.
+pub fn marked_bars(tab: BrowserTab) -> List<Text> { tab.texts(css(".changed .position")) }
+
 // The bars, counting from 1, at which two waltzes differ.
 pub fn differences(before: [Text], after: [Text]) -> List<Text> {
   all_positions.filter(at => before[at] != after[at]).map(at => "{at + 1}")

@@ -6,7 +6,7 @@ import ../book/starter { starter }
 import ../sound/band { Band }
 import ../visits {
   Edit, Silence, count_in, follow_link, form_in, link_from, link_to, make, open_with, press_all,
-  press_times, work_in,
+  press_times, shuffle, waltz_in, work_in,
 }
 
 with test_tabs, Band = Silence {}
@@ -49,6 +49,19 @@ test "a book that came in and hasn't been edited is as spare as ever, and its li
   for _ in 0..2 { follow_link(tab, link) }
   press_times(tab, "Undo", 3)
   expect tab.is_disabled("Undo")
+}
+
+test "a link to this very book opens at its waltz without asking, as one step to undo" {
+  tab = open_tab("/")
+  tab.type("Widest leap", "5")
+  link = link_from(tab)
+  waltzes = shuffle(tab, 1)
+  follow_link(tab, link)
+  expect not tab.is_visible("Replace my book")
+  expect waltz_in(tab) == waltzes[0] and tab.is_disabled("Previous waltz")
+  tab.click("Undo")
+  expect waltz_in(tab) == waltzes[1] and tab.value("Widest leap") == "5"
+  expect tab.is_enabled("Previous waltz")
 }
 
 test "the first book and a blank one come back with no form" {

@@ -1,10 +1,11 @@
 // Undo and Redo.
 import random
 import test_tabs { BrowserTab, open_tab, wait }
-import ../book/samples { triangle }
+import ../book/samples { all_alike, triangle }
 import ../sound/band { Band }
 import ../visits {
-  Silence, count_in, go_back, open_with, place, press_times, shuffle, tear_out, waltz_in,
+  Silence, count_in, go_back, open_with, pages_in, place, press_all, press_times, shuffle, tear_out,
+  waltz_in,
 }
 
 with test_tabs, Band = Silence {}
@@ -18,6 +19,26 @@ test "Undo brings back a torn page with its bookmark and its waltz, and Redo tea
   tab.click("Redo")
   tab.reload()
   expect count_in(tab) == "1"
+}
+
+test "Undo holds 200 steps" {
+  set_time_limit(120s)
+  tab = open_with(all_alike(["X", "Y"]))
+  press_times(tab, place(1), 201)
+  press_times(tab, "Undo", 199)
+  expect tab.is_enabled("Undo")
+  tab.click("Undo")
+  expect tab.is_disabled("Undo")
+  expect tab.attribute(place(1), "aria-pressed") == "true" and count_in(tab) == "1"
+}
+
+test "an edit that changes nothing isn't a step, and doesn't drop one of Redo" {
+  tab = open_tab("/")
+  press_all(tab, ["Classic", "Wild", "Undo"])
+  press_all(tab, ["Classic", "Rewrite Owl", "Keep this page"])
+  expect tab.is_enabled("Redo")
+  tab.click("Undo")
+  expect count_in(tab) == "14,619,984,946,324" and tab.is_disabled("Undo")
 }
 
 test "a run of slider moves is one step to undo" {
@@ -64,6 +85,17 @@ test "going back ends a run of slider moves" {
   expect tab.value("Widest leap") == "5" and waltz_in(tab) == waltzes[0]
   tab.click("Undo")
   expect tab.value("Widest leap") == "4" and waltz_in(tab) == waltzes[1] and tab.is_disabled("Undo")
+}
+
+test "another tab's edit ends a run of slider moves, and its shuffle doesn't" {
+  (first, second) = (open_tab("/"), open_tab("/"))
+  first.type("Widest leap", "5")
+  is_edit = each(false, true)
+  if is_edit { tear_out(second, "Mole") } else { second.click("Shuffle now") }
+  first.type("Widest leap", "12")
+  first.click("Undo")
+  expect first.value("Widest leap") == if is_edit { "5" } else { "4" }
+  expect first.is_disabled("Undo") and pages_in(first).has("Mole") == not is_edit
 }
 
 test "going back leaves a later edit in place, for Undo to take back" {

@@ -20,6 +20,15 @@ test "two tabs share their rules, and neither undoes the other's" {
   expect count_in(first) == "30,852,628,471" and count_in(second) == count_in(first)
 }
 
+test "two tabs share the tempo and the dial, and setting those is no step to undo" {
+  (first, second) = (open_tab("/"), open_tab("/"))
+  first.type("Tempo", "90")
+  first.type("Nervousness", "12")
+  expect second.value("Tempo") == "90" and second.value("Nervousness") == "12"
+  expect second.is_visible("Frantic")
+  expect first.is_disabled("Undo") and second.is_disabled("Undo")
+}
+
 test "Undo can't erase another tab's work" {
   (first, second) = (open_with(triangle()), open_tab("/"))
   first.click("Wild")
