@@ -1,35 +1,23 @@
 // The book that's on the desk, and every way to change it.
-import json
-import storage
 import extra/undo
 import widgets/dialog
 import widgets/toasts
 import ../book/book { Book }
 import ../book/form { Form }
 import ../book/lacks { lacks_of }
-import ../book/links { pack, unpack }
-import ../book/manuscript { Manuscript, Position, all_positions, bars_in_waltz }
+import ../book/manuscript { Manuscript, Position, all_positions }
 import ../book/memory { Memory }
 import ../book/prospects { misfits_in }
 import ../book/starter { starter }
 import ../music/chords { Chord }
 import ../music/joins { Leap, Rules }
 import ../orders/puzzle { Reprise }
+import ./saving
 import ./settings
 
 pub data Shuffle { wanted: Int, changed: List<Int> }
-type SavedOrder = List<Int?> where it.size == bars_in_waltz
 
-const no_order: SavedOrder = List.filled(bars_in_waltz, none)
-
-const order_key = "order"
-const own_book_key = "open book"
-
-// Tabs share the manuscript, but each shuffles by itself. The order is only read by a new tab.
-live saved = storage.slot("manuscript", starter, on.outside_change: follow_other_tab())
-live saved_order = storage.slot(order_key, no_order)
-
-pub var open_book = reopened() else Book(@saved.value, @saved_order.value, 0, new_seed())
+pub var open_book = saving.book_to_open()
 
 // This is forgotten if the waltz changes in any other way.
 pub var last_shuffle: Shuffle? = none
@@ -41,7 +29,6 @@ pub var history = undo.History<Book>.new(max_steps: 200)
 // Whether the last thing to change the book or its waltz was the leap's slider.
 var is_sliding = false
 
-pub live is_unsaved = @saved.has_failed
 pub live manuscript = @open_book.manuscript
 pub live waltz = @open_book.pages_in_order()
 pub live can_go_back = @memory.can_go_back(@open_book)
@@ -51,38 +38,6 @@ pub live unmarked_count = @unmarked.count_waltzes()
 live bare = @manuscript.bare()
 pub live lacks = lacks_of(@bare)
 pub live misfits = misfits_in(@unmarked)
-
-task report_unreadable_book {
-  run while @saved.is_unreadable
-
-  toasts.show(
-    "Your saved book couldn't be read, so this is the first book again. "
-      + "The damaged one is still in this browser's storage.",
-    kind: :error,
-    duration: 0s,
-  )
-}
-
-// The whole book is kept, since another tab may renumber the pages before this one reloads.
-task keep_for_reload {
-  restart on @open_book
-
-  if not Storage.set(:session, own_book_key, pack(@open_book)) {
-    // The order that the tabs share is a better guess than a waltz that this one has left.
-    _ = Storage.set(:session, own_book_key, none)
-  }
-}
-
-// Opening a tab is no reason to save over another's waltz, or to complain that storage is full.
-task save_first_order {
-  _ = Storage.set_if_unchanged(:local, order_key, none, json.encode(@open_book.positions()))
-}
-
-// The saved manuscript, open at the waltz that this tab had before a reload.
-fn reopened() -> Book? {
-  own = try unpack(try Storage.get(:session, own_book_key), new_seed())
-  own.revised(@saved.value, new_seed())
-}
 
 pub fn shuffle() {
   if @waltz.is_empty() { return }
@@ -94,7 +49,7 @@ pub fn shuffle() {
   @last_shuffle = Shuffle { wanted, changed: all_positions.filter(at => after[at] != before[at]) }
   @shuffles += 1
   if after != before { @is_sliding = false }
-  @saved_order.set(after)
+  saving.save_order(@open_book)
 }
 
 // This isn't an edit, so it leaves the saved manuscript and the history alone.
@@ -102,7 +57,7 @@ pub fn go_back() -> Bool {
   if not @memory.go_back(edit @open_book) { return false }
   @last_shuffle = none
   @is_sliding = false
-  @saved_order.set(@open_book.positions())
+  saving.save_order(@open_book)
   true
 }
 
@@ -163,7 +118,7 @@ fn make_edit(take edited: Book) -> ignorable Bool {
 }
 
 fn adopt(take edited: Book) -> ignorable Bool {
-  if not save(edited.manuscript) {
+  if not saving.save(edited.manuscript) {
     follow_other_tab()
     toasts.show("Another tab had changed the book, so nothing was done. Try again.", kind: :warning)
     return false
@@ -172,23 +127,13 @@ fn adopt(take edited: Book) -> ignorable Bool {
   if edited.waltz != @open_book.waltz { @last_shuffle = none }
   lay_on_desk(edited)
   @is_sliding = false
-  @saved_order.set(@open_book.positions())
+  saving.save_order(@open_book)
   true
 }
 
-// Returns false in place of saving over a manuscript that this tab hasn't heard of.
-fn save(revision: Manuscript) -> Bool {
-  known = copy @saved.value
-  @saved.change(it => {
-    if it != known { return false }
-    it = copy revision
-    true
-  })
-}
-
 // The history goes, or Undo would erase the other tab's work.
-fn follow_other_tab() {
-  lay_on_desk(@open_book.revised(@saved.value, new_seed()))
+pub fn follow_other_tab() {
+  lay_on_desk(@open_book.revised(saving.manuscript, new_seed()))
   @last_shuffle = none
   @history.clear()
   @is_sliding = false

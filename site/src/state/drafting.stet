@@ -9,13 +9,14 @@ import ../music/bars { written }
 import ../music/edges { Side }
 import ./desk
 import ./player
+import ./saving
 
 pub var current: Draft? = none
 
 live has_changes = @current is some(draft) and draft.page != draft.original
 
 task guard_unsaved_work {
-  run while @has_changes or desk.is_unsaved
+  run while @has_changes or saving.has_failed
 
   await router.ask_before_leaving("Leave without saving?")
 }
