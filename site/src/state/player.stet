@@ -4,6 +4,7 @@ import ../book/manuscript { Page, bars_in_waltz }
 import ../sound/band { Band, Manner }
 import ./desk
 import ./settings
+import ./shuffles
 
 pub type Phase = resting | playing(at: Int) | shuffling | startled
 
@@ -42,7 +43,7 @@ pub fn shuffle_now() {
 
 // If the book is playing, it breaks off and goes on with the waltz that came back.
 pub fn go_back() {
-  if desk.go_back() and @is_performing {
+  if shuffles.go_back() and @is_performing {
     Band.wake()
     Band.hush()
     @phase = :shuffling
@@ -105,6 +106,6 @@ fn play_waltz() -> Bool {
 }
 
 fn shuffle_aloud() {
-  desk.shuffle()
-  Band.rustle(desk.last_shuffle?.changed.size else 0)
+  shuffles.shuffle()
+  Band.rustle(shuffles.report?.changed.size else 0)
 }

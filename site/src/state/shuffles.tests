@@ -2,9 +2,7 @@
 import test_tabs { css, open_tab }
 import ../book/samples { all_alike, triangle }
 import ../sound/band { Band }
-import ../visits {
-  Silence, differences, marked_bars, open_with, place, press_all, shuffle, waltz_in,
-}
+import ../visits { Silence, differences, marked_bars, open_with, place, press_all, waltz_in }
 
 with test_tabs, Band = Silence {}
 
@@ -38,7 +36,7 @@ test "a shuffle says so if there's no other waltz, and isn't remembered" {
 
 test "the report and the marks outlast this tab's edits that move no bar, but not another's" {
   tab = open_tab("/")
-  waltzes = shuffle(tab, 1)
+  waltzes = visits.shuffle(tab, 1)
   tab.click(place(1))
   tab.type("Widest leap", "5")
   expect tab.is_visible("The last shuffle changed 5 pages.")

@@ -70,6 +70,15 @@ test "nor does Undo or Redo erase one" {
   expect tab.is_disabled("Undo") and tab.is_disabled("Redo")
 }
 
+test "an edit that finds the same book saved anew by another tab is made, but can't be undone" {
+  tab = open_with(triangle())
+  older = json.encode(triangle()).replace(`,"edition":0`, "")
+  tab.store(:local, "manuscript", older, is_heard: false)
+  work = work_in(tab)
+  make(tab, each(Edit.set_leap, Edit.set_rule))
+  expect work_in(tab) != work and tab.is_disabled("Undo")
+}
+
 test "a tab whose save failed doesn't then save over a page that another tab wrote" {
   (first, second) = (open_with(triangle()), open_tab("/"))
   first.set_storage_full(true)

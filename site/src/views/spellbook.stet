@@ -4,6 +4,7 @@ import ../music/bars { eighths_in_bar }
 import ../state/desk
 import ../state/player
 import ../state/settings
+import ../state/shuffles
 import ./face { Face }
 import ./leaf { Sigil }
 import ./staff { Staff }
@@ -29,7 +30,7 @@ pub view Spellbook() {
           </p>
         }
         if @left > 0 { <PageTurn key={@left} left={@left}/> }
-        <Riffle key={desk.shuffles} pages={desk.last_shuffle?.changed.size else 0}/>
+        <Riffle key={shuffles.count} pages={shuffles.report?.changed.size else 0}/>
       </div>
     </div>
   </div>

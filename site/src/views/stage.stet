@@ -3,6 +3,7 @@ import icons { Icon }
 import ../state/desk
 import ../state/player
 import ../state/settings
+import ../state/shuffles
 import ./dial { Dial }
 import ./spellbook { Spellbook }
 import ./wording { grouped }
@@ -14,7 +15,7 @@ pub view Stage() {
     <div class="wing">
       <Dial/>
       <div class="shuffling">
-        <button disabled={not desk.can_go_back} on.click={player.go_back()}>
+        <button disabled={not shuffles.can_go_back} on.click={player.go_back()}>
           <Icon name={icons.skip_back}/>"Previous waltz"
         </button>
         <button disabled={desk.waltz.is_empty()} on.click={player.shuffle_now()}>

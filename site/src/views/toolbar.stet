@@ -6,6 +6,7 @@ import ../book/book { Book }
 import ../book/manuscript { Manuscript }
 import ../book/starter { starter }
 import ../state/desk
+import ../state/history
 import ../state/player
 import ../state/sharing
 
@@ -35,10 +36,10 @@ pub fn hear_key(event: KeyEvent) {
 
 pub view Toolbar() {
   <div class="row">
-    <button class="ghost" disabled={not desk.history.can_undo()} on.click={desk.undo_edit()}>
+    <button class="ghost" disabled={not history.can_undo} on.click={desk.undo_edit()}>
       <Icon name={icons.undo_2}/>"Undo"
     </button>
-    <button class="ghost" disabled={not desk.history.can_redo()} on.click={desk.redo_edit()}>
+    <button class="ghost" disabled={not history.can_redo} on.click={desk.redo_edit()}>
       <Icon name={icons.redo_2}/>"Redo"
     </button>
     <menus.Popover class="ghost wide-only" popup_label="Keys">

@@ -5,6 +5,7 @@ import ../book/manuscript { Page, Position, bars_in_waltz }
 import ../book/prospects { blame_for, places_by_bar }
 import ../state/desk
 import ../state/player
+import ../state/shuffles
 import ./leaf { Leaf }
 import ./wording { shuffle_report }
 
@@ -13,8 +14,8 @@ pub view Waltz() {
     <header class="heading">
       <h2 id="waltz-title">"This waltz"</h2>
       if not desk.waltz.is_empty() { <p>"Press a page to bookmark it, and it stays put."</p> }
-      if desk.last_shuffle is some(shuffle) {
-        <p><i>{shuffle_report(shuffle.changed.size, shuffle.wanted)}</i></p>
+      if shuffles.report is some(report) {
+        <p><i>{shuffle_report(report.changed.size, report.wanted)}</i></p>
       }
       if desk.manuscript.bookmark_count() > 0 {
         <button class="link" on.click={desk.revise(desk.unmarked)}>"Lift all bookmarks"</button>
@@ -35,7 +36,7 @@ view Place(at: Position, page: Page) {
 
   <li
     aria-current={player.sounding == at}
-    class.changed={desk.last_shuffle?.changed.has(at) else false}
+    class.changed={shuffles.report?.changed.has(at) else false}
   >
     <menus.Menu class="plain chooser" aria-label="Choose the page for bar {at + 1}">
       view label() {
