@@ -113,6 +113,12 @@ pub fn Book.revised(self, manuscript: Manuscript, seed: Int) -> Book {
   Book(revision, @positions_in(revision), 0, seed)
 }
 
+pub fn Book.with_edition(self, edition: Int) -> Book {
+  claim result.manuscript == Manuscript { ..@manuscript, edition } and result.waltz == @waltz
+
+  Book { manuscript: Manuscript { ..@manuscript, edition }, waltz: @waltz }
+}
+
 // The same book, open at these very pages. It's none unless they're one of its waltzes.
 pub fn Book.turned_to(self, pages: [Page]) -> Book? {
   claim (result is not none) == @manuscript.has_waltz(pages)

@@ -8,6 +8,7 @@ import ../book/names { spare_name }
 import ../music/bars { written }
 import ../music/edges { Side }
 import ./desk
+import ./edits
 import ./player
 import ./saving
 
@@ -42,12 +43,12 @@ pub fn rewrite(take page: Page) {
 pub fn keep() {
   draft = @current else return
   :kept(revision) = draft.kept_in(desk.manuscript) else return
-  if desk.revise(revision) { @current = none }
+  if edits.set_manuscript(revision) { @current = none }
 }
 
 pub fn tear_out() {
   index = @current?.index_in(desk.manuscript) else return
-  if desk.revise(desk.manuscript.without_page(index)) { @current = none }
+  if edits.set_manuscript(desk.manuscript.without_page(index)) { @current = none }
 }
 
 pub action abandon() {

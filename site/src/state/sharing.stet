@@ -5,6 +5,7 @@ import widgets/toasts
 import ../book/links { pack, unpack }
 import ../music/midi { midi_file }
 import ./desk
+import ./edits
 import ./settings
 
 pub action copy_link() {
@@ -33,7 +34,7 @@ task watch_for_link {
   // a question asked at the same moment, so let it pass.
   await sleep(100ms)
   if unpack(packed, desk.new_seed()) is some(shared) {
-    await desk.offer(shared, "Open the book in this link?")
+    await edits.offer(shared, "Open the book in this link?")
   } else {
     toasts.show("That link is damaged, so your book is as it was.", kind: :error)
   }

@@ -7,6 +7,7 @@ import ../book/prospects { chords_for }
 import ../music/chords { Chord }
 import ../orders/puzzle { Reprise }
 import ../state/desk
+import ../state/edits
 import ./wording { first_bars, reprise_in_words }
 
 pub view FormPanel() {
@@ -19,12 +20,12 @@ pub view FormPanel() {
       <RepriseMenu/>
       <button
         title="Four bars back at bar 9, with E7 at bars 8 and 15"
-        on.click={desk.set_form(classic)}
+        on.click={edits.set_form(classic)}
       >
         "Classic"
       </button>
       if desk.manuscript.form != Form {} {
-        <button class="link" on.click={desk.set_form(Form {})}>"Lift the whole form"</button>
+        <button class="link" on.click={edits.set_form(Form {})}>"Lift the whole form"</button>
       }
     </div>
     <ol>
@@ -44,7 +45,7 @@ view RepriseMenu() {
     view label() {
       <Icon name={icons.repeat}/>{reprise_in_words(@chosen)}<Icon name={icons.chevron_down}/>
     }
-    <menus.RadioItem checked={@chosen is none} on.click={desk.set_reprise(none)}>
+    <menus.RadioItem checked={@chosen is none} on.click={edits.set_reprise(none)}>
       "None"
     </menus.RadioItem>
     for length in 1..=bars_in_waltz / 2 {
@@ -52,7 +53,7 @@ view RepriseMenu() {
         view label() { {first_bars(length)} }
         for start in length..=bars_in_waltz - length {
           reprise = Reprise { length, start }
-          <menus.RadioItem checked={@chosen == reprise} on.click={desk.set_reprise(reprise)}>
+          <menus.RadioItem checked={@chosen == reprise} on.click={edits.set_reprise(reprise)}>
             "back at bar {start + 1}"
           </menus.RadioItem>
         }
@@ -80,11 +81,11 @@ view ChordOptions(at: Position) {
   live asked = desk.manuscript.form.chords[at]
   live possible = chords_for(desk.manuscript, at)
 
-  <menus.Option selected={@asked is none} on.click={desk.set_chord(at, none)}>
+  <menus.Option selected={@asked is none} on.click={edits.set_chord(at, none)}>
     "Any chord"
   </menus.Option>
   for chord in Chord.all {
-    <menus.Option selected={@asked == chord} on.click={desk.set_chord(at, chord)}>
+    <menus.Option selected={@asked == chord} on.click={edits.set_chord(at, chord)}>
       {chord.symbol}
       if not @possible.has(chord) { <i class="hopeless">" (leaves no waltz)"</i> }
     </menus.Option>

@@ -3,6 +3,7 @@ import ../book/lacks { either }
 import ../music/chords { Chord }
 import ../music/joins { Harmony, Rules, widest_leap }
 import ../state/desk
+import ../state/edits
 import ./wording { grouped }
 
 pub view RulesPanel() {
@@ -18,7 +19,7 @@ pub view RulesPanel() {
         min="0"
         max={widest_leap}
         value={@rules.leap}
-        on.input={desk.set_leap(value)}
+        on.input={edits.set_leap(value)}
       />
       <small>"From one bar's last note to the next bar's first."</small>
     </label>
@@ -31,7 +32,7 @@ pub view RulesPanel() {
             name="harmony"
             aria-label={harmony.title}
             checked={@rules.harmony == harmony}
-            on.change={desk.set_rules(Rules { ..@rules, harmony })}
+            on.change={edits.set_rules(Rules { ..@rules, harmony })}
           />
           <span><b>"{harmony.title}. "</b>{harmony.summary}</span>
         </label>
@@ -43,7 +44,7 @@ pub view RulesPanel() {
         type="checkbox"
         role="switch"
         checked={@rules.may_repeat}
-        on.change={desk.set_rules(Rules { ..@rules, may_repeat: checked })}
+        on.change={edits.set_rules(Rules { ..@rules, may_repeat: checked })}
       />
       "A page may follow itself"
     </label>

@@ -6,6 +6,7 @@ import ../book/book { Book }
 import ../book/manuscript { Manuscript }
 import ../book/starter { starter }
 import ../state/desk
+import ../state/edits
 import ../state/history
 import ../state/player
 import ../state/sharing
@@ -29,17 +30,17 @@ pub fn hear_key(event: KeyEvent) {
     :shuffle => player.shuffle_now()
     // There's no way forward, so a key that's held mustn't run through every waltz.
     :go_back => if not event.repeat { player.go_back() }
-    :undo => desk.undo_edit()
-    :redo => desk.redo_edit()
+    :undo => edits.undo()
+    :redo => edits.redo()
   }
 }
 
 pub view Toolbar() {
   <div class="row">
-    <button class="ghost" disabled={not history.can_undo} on.click={desk.undo_edit()}>
+    <button class="ghost" disabled={not history.can_undo} on.click={edits.undo()}>
       <Icon name={icons.undo_2}/>"Undo"
     </button>
-    <button class="ghost" disabled={not history.can_redo} on.click={desk.redo_edit()}>
+    <button class="ghost" disabled={not history.can_redo} on.click={edits.redo()}>
       <Icon name={icons.redo_2}/>"Redo"
     </button>
     <menus.Popover class="ghost wide-only" popup_label="Keys">
@@ -61,5 +62,5 @@ pub view Toolbar() {
 action start_from(manuscript: Manuscript) {
   skip if running
 
-  await desk.offer(Book.fresh(manuscript, desk.new_seed()), "Start again?")
+  await edits.offer(Book.fresh(manuscript, desk.new_seed()), "Start again?")
 }

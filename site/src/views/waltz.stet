@@ -4,6 +4,7 @@ import widgets/menus
 import ../book/manuscript { Page, Position, bars_in_waltz }
 import ../book/prospects { blame_for, places_by_bar }
 import ../state/desk
+import ../state/edits
 import ../state/player
 import ../state/shuffles
 import ./leaf { Leaf }
@@ -18,7 +19,9 @@ pub view Waltz() {
         <p><i>{shuffle_report(report.changed.size, report.wanted)}</i></p>
       }
       if desk.manuscript.bookmark_count() > 0 {
-        <button class="link" on.click={desk.revise(desk.unmarked)}>"Lift all bookmarks"</button>
+        <button class="link" on.click={edits.set_manuscript(desk.unmarked)}>
+          "Lift all bookmarks"
+        </button>
       }
     </header>
     if desk.waltz.is_empty() {
@@ -48,7 +51,7 @@ view Place(at: Position, page: Page) {
       class="plain place"
       aria-label="Bookmark {page.name} at bar {at + 1}"
       aria-pressed={is_bookmarked}
-      on.click={desk.toggle_bookmark(at)}
+      on.click={edits.toggle_bookmark(at)}
     >
       // The key makes a new element for a new page, which then flutters into place.
       <span class="flutter" key={page.name} style.--position={at}><Leaf page={page}/></span>
@@ -82,7 +85,7 @@ view Choices(at: Position) {
 
   for index, page in desk.manuscript.pages key index {
     if not @places[at][index] { continue }
-    <menus.MenuItem on.click={desk.revise(desk.manuscript.with_bookmark(at, index))}>
+    <menus.MenuItem on.click={edits.set_manuscript(desk.manuscript.with_bookmark(at, index))}>
       "{page.name} ({page.bar.chord.symbol})"
     </menus.MenuItem>
   }
@@ -96,16 +99,16 @@ view NoWaltz() {
     <div class="row">
       for at in 0..bars_in_waltz {
         page = desk.manuscript.bookmarks[at] else continue
-        <button on.click={desk.toggle_bookmark(at)}>
+        <button on.click={edits.toggle_bookmark(at)}>
           <Icon name={icons.bookmark_x}/>"Lift {desk.manuscript.pages[page].name} from bar {at + 1}"
         </button>
       }
       if form.reprise is not none {
-        <button on.click={desk.set_reprise(none)}><Icon name={icons.x}/>"Lift the reprise"</button>
+        <button on.click={edits.set_reprise(none)}><Icon name={icons.x}/>"Lift the reprise"</button>
       }
       for at in 0..bars_in_waltz {
         chord = form.chords[at] else continue
-        <button on.click={desk.set_chord(at, none)}>
+        <button on.click={edits.set_chord(at, none)}>
           <Icon name={icons.x}/>"Lift the chord {chord.symbol} from bar {at + 1}"
         </button>
       }
