@@ -15,7 +15,7 @@ import ./views/waltz { Waltz }
 with Band = Synth {}
 
 // Whatever starts a performance first cuts off all that may still be sounding.
-claim before player.perform() { Synth.hush called }
+claim before player.perform(_) { Synth.hush called }
 
 view Page() {
   <main class="dark" on.keydown={hear_key(event)}>

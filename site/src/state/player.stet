@@ -1,12 +1,17 @@
 // Performs one waltz after another, with a shuffle between them.
 import ../book/cues { next_cue }
 import ../book/manuscript { Page, bars_in_waltz }
+import ../music/bars { Bar }
 import ../sound/band { Band, Manner }
 import ./desk
 import ./settings
 import ./shuffles
 
-pub type Phase = resting | playing(at: Int) | shuffling | startled
+pub type Phase =
+  | resting
+  | playing(at: Int)
+  | turning   // It pauses before another waltz, which a shuffle or going back has given.
+  | startled  // It pauses because an edit has cut the waltz short.
 
 const flutter_time = 1200ms
 
@@ -18,9 +23,7 @@ pub live sounding: Int? = if @phase is :playing(at) { at } else { none }
 pub fn play_or_stop() {
   if @is_performing { return stop() }
   if desk.waltz.is_empty() { return }
-  Band.wake()
-  Band.hush()
-  perform()
+  start(pauses_first: false)
 }
 
 pub fn stop() {
@@ -32,40 +35,53 @@ pub fn stop() {
 // If the book is playing, it breaks off and goes on with the new waltz.
 pub fn shuffle_now() {
   if desk.waltz.is_empty() { return }
-  Band.wake()
-  Band.hush()
+  if @is_performing { start(pauses_first: true) } else { clear_the_air() }
   shuffle_aloud()
-  if @is_performing {
-    @phase = :shuffling
-    perform()
-  }
 }
 
 // If the book is playing, it breaks off and goes on with the waltz that came back.
 pub fn go_back() {
-  if shuffles.go_back() and @is_performing {
-    Band.wake()
-    Band.hush()
-    @phase = :shuffling
-    perform()
-  }
+  if shuffles.go_back() and @is_performing { start(pauses_first: true) }
 }
 
-action perform() {
+// Plays one bar by itself, for the editor.
+pub fn audition(bar: Bar) {
+  clear_the_air()
+  Band.play(bar, Manner { length: settings.bar_length })
+}
+
+// Every performance starts here, in place of any that's under way.
+fn start(pauses_first: Bool) {
+  clear_the_air()
+  perform(pauses_first)
+}
+
+// Gets the band ready for a new sound, and cuts off any old one.
+fn clear_the_air() {
+  Band.wake()
+  Band.hush()
+}
+
+action perform(pauses_first: Bool) {
   restart if running
 
-  loop {
-    if @is_performing { await sleep(flutter_time) }
-    if desk.waltz.is_empty() { break }
+  if pauses_first {
+    @phase = :turning
+    await sleep(flutter_time)
+  }
+
+  while not desk.waltz.is_empty() {
     if await play_waltz() {
       // The last chord dies away first, so that one waltz is never joined to the next.
       await sleep(settings.bar_length)
-      @phase = :shuffling
+      @phase = :turning
       shuffle_aloud()
     } else {
       @phase = :startled
       Band.hush()
     }
+
+    await sleep(flutter_time)
   }
 
   @phase = :resting

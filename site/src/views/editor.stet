@@ -8,10 +8,9 @@ import ../book/names { longest_name }
 import ../music/bars { Bar }
 import ../music/chords { Chord }
 import ../music/edges { Side }
-import ../sound/band { Band, Manner }
 import ../state/desk
 import ../state/drafting { rewrite }
-import ../state/settings
+import ../state/player
 import ./note_grid { NoteGrid }
 import ./staff { Staff }
 import ./wording { grouped }
@@ -32,7 +31,7 @@ pub view Editor(draft: Draft) {
             <Icon name={icons.scissors}/>"Tear out"
           </button>
         }
-        <button type="button" on.click={audition(page.bar)}>
+        <button type="button" on.click={player.audition(page.bar)}>
           <Icon name={icons.play}/>"Hear it"
         </button>
         <button type="button" on.click={drafting.abandon()}>"Cancel"</button>
@@ -46,7 +45,7 @@ view Fields(page: Page) {
   fn choose(chord: Chord) {
     bar = Bar { ..page.bar, chord }
     rewrite(Page { ..page, bar })
-    audition(bar)
+    player.audition(bar)
   }
 
   <label>
@@ -120,10 +119,4 @@ view Consequences(revision: Manuscript, index: Int) {
     }
   }
   <p><b>"Waltzes if you keep it: "</b>{grouped(revision.count_waltzes().decimal())}</p>
-}
-
-fn audition(bar: Bar) {
-  Band.wake()
-  Band.hush()
-  Band.play(bar, Manner { length: settings.bar_length })
 }

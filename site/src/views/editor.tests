@@ -2,6 +2,7 @@ import test_tabs { css, open_tab, role, wait }
 import ../book/manuscript { most_pages }
 import ../book/samples { plain, triangle, with_hermit }
 import ../music/bars { written }
+import ../sound/band { Band }
 import ../visits {
   Edit, Silence, bars_heard, count_in, make, open_with, pages_in, press_all, tear_out, waltz_in,
 }

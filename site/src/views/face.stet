@@ -4,7 +4,7 @@ import ../state/player
 import ../state/settings
 
 pub view Face() {
-  live is_alarmed = desk.waltz.is_empty() or player.phase is :shuffling | :startled
+  live is_alarmed = desk.waltz.is_empty() or player.phase is :turning | :startled
   live worry = if @is_alarmed { 1.0 } else { settings.tremble }
 
   <svg
