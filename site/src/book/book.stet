@@ -121,7 +121,7 @@ pub fn Book.with_edition(self, edition: Int) -> Book {
 
 // The same book, open at these very pages. It's none unless they're one of its waltzes.
 pub fn Book.turned_to(self, pages: [Page]) -> Book? {
-  claim (result is not none) == @manuscript.has_waltz(pages)
+  claim (result is not none) == @manuscript.has_waltz_of(pages)
   claim if result is some(turned) {
     identical(turned.manuscript, @manuscript) and turned.pages_in_order() == pages
   }
@@ -136,11 +136,13 @@ pub fn Book.turned_to(self, pages: [Page]) -> Book? {
 fn Book.positions_in(self, revision: Manuscript) -> List<Int?> {
   claim result.size == 16
   claim if @waltz is some(order) {
-    every at in 0..16 { result[at] == @manuscript.index_in(revision, order[at]) }
+    every at in 0..16 {
+      result[at] == @manuscript.guess_index_in(revision, order[at])
+    }
   }
 
   order = @waltz else return List.filled(bars_in_waltz, none)
-  order.map(page => @manuscript.index_in(revision, page))
+  order.map(page => @manuscript.guess_index_in(revision, page))
 }
 
 spec fn Book.is_open_at(self, other: Manuscript, order: [Int]) -> Bool {

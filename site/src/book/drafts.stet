@@ -15,9 +15,11 @@ pub table Refusal | reason: Str {
 
 pub type Verdict = kept(Manuscript) | refused(Refusal)
 
-// If another tab has changed the original or torn it out, the draft goes in as a new page.
-pub fn Draft.index_in(self, manuscript: Manuscript) -> Int {
-  claim 0 <= result <= manuscript.pages.size
+// Where the page that was opened is now. It has to be just as it was, since keeping the draft or
+// tearing it out would otherwise destroy another tab's work. `Manuscript.guess_index_in` and
+// `rewritten_as` follow a page through a rewrite, as nothing that's written depends on them.
+pub fn Draft.find_original(self, manuscript: Manuscript) -> Int? {
+  claim if result is some(index) { 0 <= index < manuscript.pages.size }
 
   // It finds the very page that was opened, and never another.
   claim if are_well_named(manuscript.pages) {
@@ -26,15 +28,25 @@ pub fn Draft.index_in(self, manuscript: Manuscript) -> Int {
     }
   }
 
-  if @is_new {
-    manuscript.pages.size
-  } else {
-    manuscript.pages.find(@original) else manuscript.pages.size
+  if @is_new { return none }
+  try manuscript.pages.find(@original)
+}
+
+// The index that the draft would have if it were kept. If another tab has changed the original or
+// torn it out, the draft goes in as a new page.
+pub fn Draft.place_in(self, manuscript: Manuscript) -> Int {
+  claim 0 <= result <= manuscript.pages.size
+  claim if are_well_named(manuscript.pages) {
+    every index, page in manuscript.pages {
+      (result == index) == (page == @original and not @is_new)
+    }
   }
+
+  @find_original(manuscript) else manuscript.pages.size
 }
 
 pub fn Draft.kept_in(self, manuscript: Manuscript) -> Verdict {
-  spec place = @index_in(manuscript)
+  spec place = @place_in(manuscript)
   spec typed = unicode.trim(@page.name)
   claim (result is :kept(_))
     == (place < 64
@@ -49,7 +61,7 @@ pub fn Draft.kept_in(self, manuscript: Manuscript) -> Verdict {
     are_well_named(revision.pages)
   }
 
-  index = @index_in(manuscript)
+  index = @place_in(manuscript)
   name = unicode.trim(@page.name)
   if index == most_pages { return :refused(:no_room) }
   if name.is_empty() { return :refused(:no_name) }

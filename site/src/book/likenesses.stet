@@ -39,9 +39,13 @@ pub fn Likeness.after_edit(self, before: Manuscript, after: Manuscript) -> Liken
   if before.edition != after.edition { return self }
   if rewritten_as(before.pages, after.pages, @page) is some(page) {
     if not @has_twin_in(before.edition) { return Likeness { ..self, page } }
+
+    // It was the twin that was rewritten, and not this page. So that's no longer a twin.
     return Likeness { ..self, twins: @twins[..@twins.size - 1] }
   }
 
+  // Another page has just become this one's twin if the edit, read backward, rewrites a page like
+  // this one. That's also what the reverse edit asks above, so it's sure to drop the twin again.
   if rewritten_as(after.pages, before.pages, @page) is none { return self }
   Likeness { ..self, twins: @twins + [after.edition] }
 }
@@ -54,6 +58,9 @@ spec fn is_one_rewrite(before: Manuscript, after: Manuscript, index: Int) -> Boo
 
 // What a page has become, if it was renamed or rewritten. A tab that has slept finds several edits
 // at once, so a page is known by its name, or else by its place if little else has changed there.
+// A wrong answer would bring back a waltz that never was, so it's warier than
+// `Manuscript.guess_index_in`. It can't ask for the very same page, as `Draft.find_original` does,
+// or every rewrite would lose the waltzes that have that page.
 fn rewritten_as(before: [Page], after: [Page], page: Page) -> Page? {
   index = try before.find(page)
   if after.first_where(other => other.name == page.name) is some(namesake) {

@@ -55,7 +55,7 @@ pub spec fn Manuscript.is_waltz(self, order: [Int]) -> Bool {
 }
 
 // Whether some waltz has these very pages, in this order.
-pub spec fn Manuscript.has_waltz(self, pages: [Page]) -> Bool {
+pub spec fn Manuscript.has_waltz_of(self, pages: [Page]) -> Bool {
   pages.size == 16 and any order: List<Int> {
     @is_waltz(order) and every at in 0..16 { @pages[order[at]] == pages[at] }
   }
@@ -205,8 +205,9 @@ fn renumbered(page: Int?, torn: Int) -> Int? {
 }
 
 // Where one of these pages is in a revision. It's known by its name, or by its place if it was
-// renamed.
-pub fn Manuscript.index_in(self, revision: Manuscript, page: Int) -> Int? {
+// renamed. This only steers which bars an edit moves, and the waltz is lawful whatever it says. So
+// it guesses more freely than `rewritten_as` in likenesses.stet, or `Draft.find_original`.
+pub fn Manuscript.guess_index_in(self, revision: Manuscript, page: Int) -> Int? {
   require 0 <= page < @pages.size
   claim every index, other in revision.pages {
     if are_well_named(revision.pages) and other.name == @pages[page].name { result == index }

@@ -75,7 +75,7 @@ pub fn Memory.go_back(edit self, edit open_book: Book) -> ignorable Bool {
 
 // An edit may have ruled a waltz out, or have brought it back already.
 spec fn can_return(open_book: Book, waltz: [Likeness]) -> Bool {
-  open_book.manuscript.has_waltz(pages_of(waltz))
+  open_book.manuscript.has_waltz_of(pages_of(waltz))
     and pages_of(waltz) != open_book.pages_in_order()
     and is_itself_in(open_book.manuscript.edition, waltz)
 }

@@ -5,7 +5,7 @@ import ./form { Form }
 import ./lacks { is_in_a_waltz }
 import ./manuscript { Manuscript, Position }
 
-pub spec fn has_waltz(manuscript: Manuscript) -> Bool {
+pub spec fn has_any_waltz(manuscript: Manuscript) -> Bool {
   any order: List<Int> { manuscript.is_waltz(order) }
 }
 
@@ -24,7 +24,7 @@ pub fn places_by_bar(manuscript: Manuscript) -> List<List<Bool>> {
 // The chords that could be asked of a position, in place of any that is, and still leave a waltz.
 pub fn chords_for(manuscript: Manuscript, at: Position) -> List<Chord> {
   claim every chord: Chord {
-    result.has(chord) == has_waltz(manuscript.with_chord(at, chord))
+    result.has(chord) == has_any_waltz(manuscript.with_chord(at, chord))
   }
 
   free = manuscript.with_chord(at, none)
@@ -41,7 +41,7 @@ pub fn chords_for(manuscript: Manuscript, at: Position) -> List<Chord> {
   }
 
   prove every chord: Chord {
-    chords.has(chord) == has_waltz(manuscript.with_chord(at, chord))
+    chords.has(chord) == has_any_waltz(manuscript.with_chord(at, chord))
   } by {
     prove every order: List<Int> {
       manuscript.with_chord(at, chord).is_waltz(order)
@@ -60,9 +60,9 @@ pub type Blame = pages_and_rules | form | bookmarks
 
 // What's at fault in a book that has no waltz.
 pub fn blame_for(manuscript: Manuscript) -> Blame {
-  claim (result == :pages_and_rules) == not has_waltz(manuscript.bare())
+  claim (result == :pages_and_rules) == not has_any_waltz(manuscript.bare())
   claim (result == :form)
-    == (has_waltz(manuscript.bare()) and not has_waltz(manuscript.without_bookmarks()))
+    == (has_any_waltz(manuscript.bare()) and not has_any_waltz(manuscript.without_bookmarks()))
 
   if not used_pages(manuscript.bare()).has(true) { return :pages_and_rules }
   if not used_pages(manuscript.without_bookmarks()).has(true) { return :form }
@@ -76,7 +76,7 @@ pub fn misfits_in(manuscript: Manuscript) -> List<Bool> {
   claim result.size == manuscript.pages.size
   claim every page in 0..result.size {
     result[page]
-      == (has_waltz(free)
+      == (has_any_waltz(free)
         and is_in_a_waltz(manuscript.bare(), page)
         and not is_in_a_waltz(free, page))
   }
@@ -93,7 +93,7 @@ pub fn misfits_in(manuscript: Manuscript) -> List<Bool> {
 fn used_pages(manuscript: Manuscript) -> List<Bool> {
   claim result.size == manuscript.pages.size
   claim every page in 0..result.size { result[page] == is_in_a_waltz(manuscript, page) }
-  claim result.has(true) == has_waltz(manuscript)
+  claim result.has(true) == has_any_waltz(manuscript)
 
   places = places_by_bar(manuscript)
   prove every order: List<Int> {

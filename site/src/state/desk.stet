@@ -10,10 +10,10 @@ import ./shuffles
 pub type Cause =
   | shuffle(wanted: Int)
   | going_back
-  | edit          // Any edit in this tab but the next two, including opening another book.
-  | slider        // A move of the leap's slider.
+  | edit    // Any edit in this tab but the next two, including opening another book.
+  | slider  // A move of the leap's slider.
   | undo_or_redo
-  | other_tab     // Another tab has saved the manuscript.
+  | other_tab  // Another tab has saved the manuscript.
 
 pub var open_book = saving.book_to_open()
 
@@ -41,6 +41,8 @@ pub fn show(take book: Book, cause: Cause) {
   if cause != :other_tab { saving.save_order(@open_book) }
 }
 
-pub fn follow_other_tab() { show(@open_book.revised(saving.manuscript, new_seed()), :other_tab) }
+pub fn follow_other_tab() {
+  show(@open_book.revised(saving.manuscript, new_seed()), :other_tab)
+}
 
 pub fn new_seed() -> Int { Random.below(1 << 31) }

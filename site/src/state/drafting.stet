@@ -47,7 +47,7 @@ pub fn keep() {
 }
 
 pub fn tear_out() {
-  index = @current?.index_in(desk.manuscript) else return
+  index = @current?.find_original(desk.manuscript) else return
   if edits.set_manuscript(desk.manuscript.without_page(index)) { @current = none }
 }
 

@@ -26,7 +26,7 @@ pub view Editor(draft: Draft) {
       </div>
       <div class="particulars"><Fields page={page}/><Outlook draft={draft}/></div>
       <footer>
-        if draft.index_in(desk.manuscript) < desk.manuscript.pages.size {
+        if draft.find_original(desk.manuscript) is not none {
           <button type="button" class="ghost tear" on.click={drafting.tear_out()}>
             <Icon name={icons.scissors}/>"Tear out"
           </button>
@@ -94,7 +94,7 @@ view Fields(page: Page) {
 view Outlook(draft: Draft) {
   <div class="outlook">
     match draft.kept_in(desk.manuscript) {
-      :kept(revision) => <Consequences revision={revision} index={draft.index_in(desk.manuscript)}/>
+      :kept(revision) => <Consequences revision={revision} index={draft.place_in(desk.manuscript)}/>
       :refused(refusal) => <p class="complaint" role="alert">{refusal.reason}</p>
     }
   </div>
