@@ -1,8 +1,5 @@
-// Says why a page is in no waltz, and what kind of neighbor it lacks.
-import ../music/bars { Bar }
-import ../music/chords { Chord }
-import ../music/edges { Side, want_beside }
-import ../music/joins { Rules }
+// Works out why a page is in no waltz, and what kind of neighbor it lacks.
+import ../music/edges { Side }
 import ../orders/reach { Reach, has_way_from, has_way_to, is_place, reach_of }
 import ./manuscript { Manuscript, Page, bars_in_waltz }
 
@@ -180,13 +177,15 @@ pub fn neighbors(manuscript: Manuscript, page: Int, side: Side) -> List<Text> {
   names
 }
 
+pub type MissingTags = opening | ending | both
+
 // No neighbor can help while the whole book lacks a tag.
-pub fn missing_tag(pages: [Page]) -> Str? {
+pub fn missing_tags(pages: [Page]) -> MissingTags? {
   match (pages.any(page => page.is_opening), pages.any(page => page.is_ending)) {
     (true, true) => none
-    (false, true) => "No page is tagged as an opening. Press one to tag it."
-    (true, false) => "No page is tagged as an ending. Press one to tag it."
-    (false, false) => "No page is tagged as an opening, and none as an ending. Press one to tag it."
+    (false, true) => :opening
+    (true, false) => :ending
+    (false, false) => :both
   }
 }
 
@@ -196,39 +195,4 @@ pub fn Lack.sides(self) -> List<Side> {
     :neighbor(side) | :way_through(side) => [side]
     :detour => [:before, :after]
   }
-}
-
-pub fn Lack.complaint(self) -> Str {
-  match self {
-    :neighbor(:before) => "No page can come before it."
-    :neighbor(:after) => "No page can follow it."
-    :way_through(:before) => "No opening leads to it in time."
-    :way_through(:after) => "It can't reach an ending in time."
-    :detour => "It's on the way from an opening to an ending, but never in just sixteen bars."
-  }
-}
-
-pub fn Lack.remedy(self, rules: Rules, bar: Bar) -> Text {
-  match self {
-    :neighbor(side) => "It needs {wanted(rules, bar, side)}."
-    :way_through(:before) => "It needs {wanted(rules, bar, :before)}, that an opening leads to."
-    :way_through(:after) => "It needs {wanted(rules, bar, :after)}, that leads to an ending."
-    :detour => "It needs a way of another length: {wanted(rules, bar, :after)}, or {wanted(rules, bar, :before)}."
-  }
-}
-
-// Such as "a page after it in E7 or B7, starting on a note from F5 to A5".
-fn wanted(rules: Rules, bar: Bar, side: Side) -> Text {
-  want = want_beside(rules, bar, side)
-  (lowest, highest) = (want.lowest.note(), want.highest.note())
-  notes = if lowest == highest { "on {lowest}" } else { "on a note from {lowest} to {highest}" }
-  verb = if side == :before { "ending" } else { "starting" }
-  "a page {side.name} it in {either(want.chords)}, {verb} {notes}"
-}
-
-pub fn either(chords: [Chord]) -> Text {
-  if chords.size == Chord.all.size { return "any chord" }
-  symbols = chords.map(chord => chord.symbol)
-  last = symbols.size - 1
-  if last == 0 { symbols[0] } else { "{symbols[..last].join(", ")} or {symbols[last]}" }
 }

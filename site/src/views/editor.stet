@@ -13,7 +13,7 @@ import ../state/drafting { rewrite }
 import ../state/player
 import ./note_grid { NoteGrid }
 import ./staff { Staff }
-import ./wording { grouped }
+import ./wording { complaint, grouped, remedy }
 
 pub view Editor(draft: Draft) {
   page = draft.page
@@ -111,7 +111,7 @@ view Consequences(revision: Manuscript, index: Int) {
     </p>
   }
   for at, lack in lacks_of(revision)[index] key at {
-    <p class="complaint">"{lack.complaint()} {lack.remedy(revision.rules, bar)}"</p>
+    <p class="complaint">"{complaint(lack)} {remedy(lack, revision.rules, bar)}"</p>
   }
   for other, twin in revision.pages key other {
     if other != index and twin.bar == bar {

@@ -1,10 +1,9 @@
 // The controls for the rules that every join obeys.
-import ../book/lacks { either }
 import ../music/chords { Chord }
 import ../music/joins { Harmony, Rules, widest_leap }
 import ../state/desk
 import ../state/edits
-import ./wording { grouped }
+import ./wording { either, grouped }
 
 pub view RulesPanel() {
   live rules = desk.manuscript.rules

@@ -1,10 +1,11 @@
 // Every page in the book, with those that can never be used set apart.
 import icons { Icon }
-import ../book/lacks { Lack, missing_tag }
+import ../book/lacks { Lack, missing_tags }
 import ../book/manuscript { Page, most_pages }
 import ../state/desk
 import ../state/drafting
 import ./leaf { Leaf }
+import ./wording { complaint, remedy, tag_advice }
 
 var pointed_at: Page? = none
 
@@ -64,7 +65,9 @@ view Wallflowers() {
     <h2>"Wallflowers"</h2>
     <p>"Under these rules, no waltz can use these pages."</p>
   </header>
-  if missing_tag(desk.manuscript.pages) is some(advice) { <p class="missing-tag">{advice}</p> }
+  if missing_tags(desk.manuscript.pages) is some(missing) {
+    <p class="missing-tag">{tag_advice(missing)}</p>
+  }
   <ul class="wallflowers">
     for index, page in desk.manuscript.pages key index {
       if not desk.lacks[index].is_empty() {
@@ -79,7 +82,7 @@ view Wallflower(index: Int, page: Page, lacks: [Lack]) {
     <PageButton index={index} page={page}/>
     <div>
       for at, lack in lacks key at {
-        <p><b>"{lack.complaint()} "</b>{lack.remedy(desk.manuscript.rules, page.bar)}</p>
+        <p><b>"{complaint(lack)} "</b>{remedy(lack, desk.manuscript.rules, page.bar)}</p>
         for side in lack.sides() {
           <button class="small" disabled={@is_full} on.click={drafting.open_neighbor(index, side)}>
             <Icon name={icons.wand_sparkles}/>"Conjure one {side.name} {page.name}"

@@ -2,13 +2,13 @@
 import icons { Icon }
 import widgets/menus
 import ../book/manuscript { Page, Position, bars_in_waltz }
-import ../book/prospects { blame_for, places_by_bar }
+import ../book/prospects { places_by_bar }
 import ../state/desk
 import ../state/edits
 import ../state/player
 import ../state/shuffles
 import ./leaf { Leaf }
-import ./wording { shuffle_report }
+import ./wording { shuffle_report, why_no_waltz }
 
 pub view Waltz() {
   <section id="waltz" aria-labelledby="waltz-title" tabindex="-1">
@@ -95,7 +95,7 @@ view NoWaltz() {
   form = desk.manuscript.form
 
   <div class="stumped">
-    <p role="alert">{why_no_waltz()}</p>
+    <p role="alert">{why_no_waltz(desk.manuscript)}</p>
     <div class="row">
       for at in 0..bars_in_waltz {
         page = desk.manuscript.bookmarks[at] else continue
@@ -114,22 +114,4 @@ view NoWaltz() {
       }
     </div>
   </div>
-}
-
-fn why_no_waltz() -> Text {
-  pages = desk.manuscript.pages
-  if pages.is_empty() {
-    "The book is blank. Write some pages, and tag an opening and an ending."
-  } else if not pages.any(page => page.is_opening) {
-    "The book can't begin. Tag a page as an opening."
-  } else if not pages.any(page => page.is_ending) {
-    "The book can't finish. Tag a page as an ending."
-  } else {
-    match blame_for(desk.manuscript) {
-      :pages_and_rules =>
-        "No sixteen bars lead from an opening to an ending. Loosen the rules, or write more pages."
-      :form => "No waltz has this form. Lift some of it, or take back your last change."
-      :bookmarks => "No waltz fits these bookmarks. Lift some, or take back your last change."
-    }
-  }
 }

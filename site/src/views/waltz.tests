@@ -59,6 +59,7 @@ test "a book with no waltz says why" {
     (Manuscript {}, "The book is blank."),
     (triangle().without_page(0), "The book can't begin."),
     (triangle().without_page(2), "The book can't finish."),
+    (triangle().without_page(2).without_page(0), "The book can't begin."),
   )
   expect open_with(manuscript).has_text(role(:alert), reason)
 }
