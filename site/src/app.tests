@@ -1,6 +1,7 @@
-import test_tabs { css, open_tab }
+import test_tabs { css, open_tab, wait }
 import ./book/samples { triangle }
-import ./visits { Silence, open_with, waltz_in }
+import ./music/bars { written }
+import ./visits { Silence, bars_heard, count_in, open_with, pages_in, press_all, waltz_in }
 
 with test_tabs, Band = Silence {}
 
@@ -10,6 +11,20 @@ test "a newcomer finds a waltz of sixteen bars, from an opening to an ending" {
   expect names.size == 16
   expect names[0] is "Candle" | "Moth" | "Key"
   expect names[15] is "Ember" | "Hush"
+}
+
+test "the example in README.md runs as shown" {
+  tab = open_tab("/")
+  expect pages_in(tab).size == 22 and count_in(tab) == "14,619,984,946,324"
+  press_all(tab, ["Write a page", "C5 on beat 2", "E5 on beat 3", "Opening"])
+  expect tab.is_visible("Waltzes if you keep it: 53,650,695,558,407")
+  press_all(tab, ["Keep this page", "Choose the page for bar 1", "Bramble (Am)"])
+  expect count_in(tab) == "11,403,950,660,029"
+  tab.click("Perform")
+  wait(21s)
+  bramble = written(:a_minor, "A.c.e.")
+  expect bars_heard()[0] == bramble and bars_heard()[16] == bramble
+  expect tab.is_visible("The last shuffle changed 5 pages.")
 }
 
 test "the page and its editor fit a phone, even with a very long count" {
